@@ -1,0 +1,43 @@
+// The build file: the steps, as their author declared them.
+import json { Json }
+
+pub type StepName = Text where not it.is_blank(), "can't be blank"
+pub type ShellLine = Text where not it.is_blank() and not it.has(0), "must be a shell command"
+pub type InputName = Text where is_file_name(it), "must name a file"
+
+// Outputs are removed before their step runs, so they're kept inside the project.
+pub type OutputName = Text
+  where is_file_name(it) and is_inside_project(it), "must name a file inside the project"
+
+pub data Step {
+  name: StepName,
+  command: ShellLine,
+  inputs: List<InputName> = [],
+  outputs: List<OutputName> = [],
+}
+
+data BuildFile is Json { steps: List<Step> }
+
+pub data RepeatedName { name: Text }
+
+pub RepeatedName is Shown {
+  fn text(self) -> LogLine { "two steps are named {@name}" }
+}
+
+fn is_file_name(name: Str) -> Bool {
+  not name.has(0) and name.split('/').last() is some(last) and last is not "" | "." | ".."
+}
+
+fn is_inside_project(name: Str) -> Bool {
+  not name.starts_with("/") and not name.split('/').has("..")
+}
+
+pub fn parse(source: [u8]) -> List<Step> {
+  file = json.decode_strict<BuildFile>(source)
+  var names = Set<Text>()
+  for step in file.steps {
+    if not names.add(step.name) { fail RepeatedName { name: step.name } }
+  }
+
+  file.steps
+}

@@ -1,0 +1,25 @@
+fn parse_steps(steps: Str) -> List<Step> { parse(`{"steps": [` + steps + "]}") }
+
+test "a step has a command, and may have inputs and outputs" {
+  expect parse_steps("") == []
+  expect parse_steps(`{"name": "a", "command": "true"}`) == [Step { name: "a", command: "true" }]
+  expect parse_steps(`{"name": "a", "command": "cc", "inputs": ["../a.c"], "outputs": ["o/a.o"]}`)
+    == [Step { name: "a", command: "cc", inputs: ["../a.c"], outputs: ["o/a.o"] }]
+}
+
+test "a misspelled field is refused, since its files would go unwatched" {
+  expect parse_steps(`{"name": "a", "command": "cc", "input": ["a.c"]}`) fails json.Error { .. }
+}
+
+test "two steps can't share a name" {
+  expect parse_steps(
+    `{"name": "a", "command": "x"}, {"name": "a", "command": "y"}`
+  ) fails RepeatedName { name: "a" }
+}
+
+test "an output is a file inside the project" {
+  output = json.quote(each("", ".", "out/", "/dev/null", "../a", "out/../../a"))
+  expect parse_steps(
+    `{"name": "a", "command": "x", "outputs": [` + output + "]}"
+  ) fails json.Error { path: "steps[0].outputs[0]", .. }
+}
