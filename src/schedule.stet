@@ -1,0 +1,88 @@
+// Which step's turn it is. A step is known by its position in the build file. What it waits for is
+// said afresh at each of its turns, because a run may reveal new inputs.
+import graph { Graph }
+
+pub type Jobs = Int where it >= 1, "must be at least 1"
+
+pub type Schedule {
+  step_count: Size,
+  pub readonly jobs: Jobs,
+  pub readonly running: Set<Size> = Set(),
+  ready: Deque<Size>,
+  waiting: Map<Size, Set<Size>> = Map(),   // the steps that each one still waits for
+  waiters: Map<Size, List<Size>> = Map(),  // the steps that have ever waited for each one
+}
+  claim @running.size <= @jobs
+
+pub fn Schedule.new(step_count: Size, jobs: Jobs) -> Schedule {
+  claim result.jobs == jobs
+
+  var ready = Deque<Size>()
+  for step in 0..step_count { ready.push_back(step) }
+  Schedule { step_count, jobs, ready }
+}
+
+pub fn Schedule.has_room(self) -> Bool { @running.size < @jobs }
+
+// Gives a step its turn, which has to end with `wait`, `start` or `settle`.
+pub fn Schedule.next(edit self) -> Size? {
+  if @has_room() { @ready.pop_front() } else { none }
+}
+
+// The step's next turn comes when all of `makers` have settled.
+pub fn Schedule.wait(edit self, step: Size, take makers: Set<Size>) {
+  require not makers.is_empty()
+
+  for maker in makers { @waiters.get_or_insert(maker, []).push(step) }
+  @waiting[step] = makers
+}
+
+pub fn Schedule.start(edit self, step: Size) {
+  require @has_room() and not @running.has(step)
+
+  @waiting.swap_remove(step)
+  @running.add(step)
+}
+
+// A step whose command has ended goes first, since others may be waiting for it.
+pub fn Schedule.end(edit self, step: Size) {
+  require @running.has(step)
+
+  @running.swap_remove(step)
+  @ready.push_front(step)
+}
+
+// The step won't run any more in this build.
+pub fn Schedule.settle(edit self, step: Size) {
+  @waiting.swap_remove(step)
+  waiters = @waiters.swap_remove(step) else return
+  for waiter in waiters {
+    edit makers = @waiting.get(waiter) else continue
+    makers.swap_remove(step)
+    if makers.is_empty() {
+      @waiting.swap_remove(waiter)
+      @ready.push_back(waiter)
+    }
+  }
+}
+
+// Returns each group of steps that wait in a cycle, and for nothing outside their group.
+pub fn Schedule.deadlocks(self) -> List<List<Size>> {
+  waits = Graph.filled_by(@step_count, (edit edges, step) => {
+    if @waiting.get(step) is some(makers) {
+      for maker in makers { edges.add(maker) }
+    }
+  })
+
+  groups = waits.strongly_connected_components()
+  var found = List<List<Size>>()
+  for label, group in groups.to_lists() {
+    is_closed = group.all(step => {
+      @waiting.get(step) is some(makers) and makers.all(maker => groups.labels[maker] == label)
+    })
+
+    if is_closed { found.push(group.sorted().map(step => Size(step))) }
+  }
+
+  found
+}
