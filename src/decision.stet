@@ -1,0 +1,117 @@
+// What to do with a step when its turn comes.
+import ./freshness { Change, Contents, Trace }
+import ./journal { Past }
+import ./plan { Step }
+
+// An input that another step makes.
+pub data Need { file: Text, maker: Size }
+
+// A run in this build. Whether it succeeded or failed, it only counts if what it read is current.
+pub data Attempt { trace: Trace, failure: Failure? = none }
+
+pub data Facts {
+  past: Past = Past {},
+  attempt: Attempt? = none,
+  pending: List<Need> = [],  // inputs whose makers haven't settled
+  lost: List<Need> = [],     // inputs whose makers failed or were blocked
+  inputs: Contents = Map(),  // all the other inputs
+  outputs: Contents = Map(),
+}
+
+pub type Decision = wait | run(Cause) | settle(Outcome)
+pub type Cause = never_succeeded | interrupted | changed(Change)
+pub type Outcome = built | up_to_date | failed(Failure) | blocked(Obstacle)
+
+pub type Failure =
+  | exited(code: Int)
+  | killed(signal: Int)
+  | left_processes
+  | not_run(why: Text)
+  | output_not_made(file: Text)
+  | unreadable(file: Text, why: Text)
+  | keeps_changing(Cause)
+
+pub type Obstacle =
+  | lost(Need)
+  | cycle(Need)
+  | missing(file: Text)
+  | unreadable(file: Text, why: Text)
+
+// Whether other steps may use this one's outputs.
+pub fn Outcome.is_current(self) -> Bool { self is :built | :up_to_date }
+
+spec fn Facts.agree_with(self, step: Step, trace: Trace) -> Bool {
+  trace.has_same_inputs(step, @inputs) and trace.has_same_outputs(@outputs)
+}
+
+spec fn Facts.show_no_change(self, step: Step) -> Bool {
+  @attempt is none
+    and (not @past.is_unfinished or step.outputs.is_empty())
+    and @past.last_success is some(trace)
+    and @agree_with(step, trace)
+}
+
+pub fn decide(step: Step, facts: Facts) -> Decision {
+  // An unchanged step never reruns, and no other step is skipped.
+  claim if facts.show_no_change(step) { result is not :run(_) }
+  claim if result is :settle(:up_to_date) { facts.show_no_change(step) }
+
+  // An interrupted step's output never counts as current.
+  claim if facts.past.is_unfinished and not step.outputs.is_empty() {
+    result is not :settle(:up_to_date)
+  }
+
+  // A run that failed, or that read a stale file, is never accepted.
+  claim if result is :settle(:built) {
+    facts.attempt is some(attempt)
+      and attempt.failure is none
+      and facts.agree_with(step, attempt.trace)
+  }
+
+  // Nothing is current until all that it read is.
+  claim if result is :settle(:built | :up_to_date) {
+    facts.pending.is_empty() and facts.lost.is_empty()
+  }
+
+  // No command starts before its declared inputs are made.
+  claim if result is :run(_) { facts.pending.is_empty() and facts.lost.is_empty() }
+
+  if facts.lost.first() is some(need) { return :settle(:blocked(:lost(need))) }
+  if not facts.pending.is_empty() { return :wait }
+  if unusable_input(step, facts.inputs) is some(obstacle) { return :settle(:blocked(obstacle)) }
+  if facts.input_cause(step) is some(cause) { return :run(cause) }
+  facts.judge_outputs(step)
+}
+
+fn unusable_input(step: Step, inputs: Contents) -> Obstacle? {
+  for name in step.inputs {
+    match inputs.get(name) else continue {
+      :absent => return :missing(name)
+      :unreadable(why) => return :unreadable(name, why)
+      :bytes(_) | :unsteady => {}
+    }
+  }
+
+  none
+}
+
+pub fn Facts.latest_trace(self) -> read Trace? {
+  if @attempt is some(attempt) { return attempt.trace }
+  if @past.last_success is some(trace) { return trace }
+  none
+}
+
+fn Facts.input_cause(self, step: Step) -> Cause? {
+  trace = @latest_trace()
+    else return if @past.is_unfinished { :interrupted } else { :never_succeeded }
+  :changed(try trace.input_change(step, @inputs))
+}
+
+// Decides for a step whose command and inputs are those of its latest trace.
+fn Facts.judge_outputs(self, step: Step) -> Decision {
+  trace = @latest_trace() else panic("a step with no trace has a cause to run")
+  if @attempt?.failure is some(failure) { return :settle(:failed(failure)) }
+  if @past.is_unfinished and not step.outputs.is_empty() { return :run(:interrupted) }
+  if trace.output_change(@outputs) is some(change) { return :run(:changed(change)) }
+  :settle(if @attempt is none { :up_to_date } else { :built })
+}
