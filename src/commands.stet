@@ -1,0 +1,95 @@
+// Runs the steps' commands, and passes what they print to standard error, a line at a time.
+import children { Children }
+import exec
+import io
+import tasks
+import ./decision { Failure }
+import ./plan { Step }
+
+// How long a command has to clean up, between SIGTERM and SIGKILL.
+pub const grace = 2s
+
+// A longer line is printed in pieces, so that no command can fill the builder's memory.
+const max_held_bytes = 64 << 10
+
+pub data Ending { step: Size, failure: Failure? }
+
+type Printer { name: Text, held: List<u8> = [] }
+
+pub type Commands { running: Children<Size>, printers: Map<Size, Printer> = Map() }
+
+pub fn Commands.new() -> Commands { Commands { running: Children<Size>.new(0) } }
+
+pub fn Commands.start(edit self, id: Size, step: Step) {
+  options = exec.Start {
+    output: :pipe,
+    error: :same_as_output,
+    // Nothing that the command started is left to write to its outputs after it has ended.
+    group: :tree(0s),
+  }
+
+  started = exec.start(exec.any_shell("/bin/sh", step.command), options)
+  if not @running.add(id, started, forever, exec.StopOptions { grace }) {
+    panic("the schedule never starts a step that's running")
+  }
+
+  @printers[id] = Printer { name: step.name }
+}
+
+// Waits for at least one command to end, or for the task to be canceled.
+pub fn Commands.wait(edit self) -> List<Ending> {
+  var endings = List<Ending>()
+  while endings.is_empty() and not tasks.is_canceled() {
+    @running.wait()
+    while @running.next() is some(event) {
+      match event {
+        :output(step, bytes) | :error(step, bytes) => @printers[step].add(bytes)
+        :writable(_) => {}
+        :exited(step, ended) => {
+          @printers[step].flush()
+          @printers.swap_remove(step)
+          endings.push(Ending { step, failure: failure_of(ended) })
+        }
+      }
+    }
+  }
+
+  endings
+}
+
+pub fn Commands.stop_all(edit self) {
+  @running.stop_all()
+  for _, edit printer in @printers { printer.flush() }
+}
+
+fn failure_of(ended: exec.RunResult) -> Failure? {
+  claim (result is none) == (ended.status is :exited(0) and ended.complete)
+
+  match ended.status {
+    :exited(0) => if ended.complete { none } else { :left_processes }
+    :exited(code) => :exited(code)
+    :killed(signal) => :killed(signal)
+    :needs_terminal => :not_run("it needs the terminal")
+    :not_runnable => :not_run("/bin/sh didn't start")
+    :failed(cause) => :not_run("/bin/sh: {cause}")
+    :timed_out | :too_large | :canceled =>
+      panic("a command has no limits, and only stop_all stops one")
+  }
+}
+
+fn Printer.add(edit self, bytes: [u8]) {
+  for byte in bytes {
+    if byte == '\n' { @print() } else { @held.push(byte) }
+  }
+
+  if @held.size >= max_held_bytes { @print() }
+}
+
+fn Printer.flush(edit self) {
+  if not @held.is_empty() { @print() }
+}
+
+fn Printer.print(edit self) {
+  io.print_error("{@name} | {@held.utf8_lossy()}")
+  @held.clear()
+}
