@@ -10,6 +10,9 @@ pub data Story {
   remade_input: Text? = none,  // an input whose maker ran in this build
 }
 
+// Whether other steps may use this one's outputs.
+pub fn Story.is_current(self) -> Bool { @outcome is some(:built | :up_to_date) }
+
 type Heading = ran | skipped | failed | blocked | stopped
 
 table heading(outcome: Outcome?) -> Heading {

@@ -37,9 +37,6 @@ pub type Obstacle =
   | missing(file: Text)
   | unreadable(file: Text, why: Text)
 
-// Whether other steps may use this one's outputs.
-pub fn Outcome.is_current(self) -> Bool { self is :built | :up_to_date }
-
 spec fn Facts.agree_with(self, step: Step, trace: Trace) -> Bool {
   trace.has_same_inputs(step, @inputs) and trace.has_same_outputs(@outputs)
 }

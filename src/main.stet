@@ -1,22 +1,46 @@
-// rebuild [FILE]
+// rebuild [FILE] [-j N]
 //
-// Checks the build file, and lists its steps.
+// Runs the steps of the build file that are out of date, and prints an account of every step.
 import cli
+import cores
 import io
+import ./account
+import ./builder { Builder }
 import ./plan
+import ./schedule { Jobs }
 
 // Runs the steps of a build that are out of date.
 data Options {
   file: cli.File?,  // the build file, if it isn't build.json
+  jobs: Jobs?,      // how many commands may run at once, if not one for each core
 }
 
-Options is cli.Cli { file as "FILE" }
+Options is cli.Cli { file as "FILE", jobs as "-j --jobs" }
 
-fn main() -> u8 {
-  options = cli.read<Options>("rebuild") catch e { return cli.report(e) }
+fn run(options: Options) -> u8 {
   file: Path = options.file?.path() else "build.json"
   source = io.read(file) catch e { return io.report(2, "rebuild: {e}") }
   steps = plan.parse(source) catch e { return io.report(2, "rebuild: {file.display()}: {e}") }
-  for step in steps { Console.print(step.name) }
-  0
+  var build = Builder.new(file.display(), steps, options.jobs else cores.count()) catch e {
+    return io.report(2, "rebuild: {e}")
+  }
+
+  var exit_code: u8 = 0
+  build.build() catch e {
+    exit_code = match e {
+      builder.Interrupted(_) => 3
+      io.Error(cause) => io.report(3, "rebuild: {cause}")
+    }
+  }
+
+  io.write_stdout(account.write(build.stories)) catch e {
+    return io.report(3, "rebuild: the account was lost: {e}")
+  }
+
+  if exit_code == 0 and not build.stories.all(story => story.is_current()) { 1 } else { exit_code }
+}
+
+fn main() -> u8 {
+  options = cli.read<Options>("rebuild") catch e { return cli.report(e) }
+  run(options)
 }

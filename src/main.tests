@@ -1,12 +1,118 @@
 // These tests run the real main on a simulated machine.
-import server/scenarios { CommandResult, run_command, write_file }
+import server/scenarios {
+  CommandResult, read_file, remove_file, run_command, start_command, wait, write_file,
+}
+import ./plan { Step }
+import ./project { build, declare, step }
+
+fn with_project(steps: [Step], scene: fn()) {
+  scenarios.run(main, autostart: false, other_programs: _ => project.shell(), () => {
+    declare(steps)
+    write_file("source", "one")
+    scene()
+  })
+}
+
+fn chain() -> List<Step> {
+  [
+    step("last", "read out/size; write final", "./out/size", "final"),
+    step("first", "measure source; write out/size", "source", "out/size"),
+  ]
+}
 
 test "a build file that's missing or wrong is refused" with scenarios {
-  scenarios.run(main, autostart: false, () => {
+  with_project([step("a", "fail", "", "x"), step("b", "fail", "", "./x")], () => {
     expect run_command("")
-      == CommandResult { exit_code: 2, stderr: "rebuild: \"build.json\": no such file or folder\n" }
+      == CommandResult { exit_code: 2, stderr: "rebuild: both a and b make ./x\n" }
+    expect run_command("other.json")
+      == CommandResult { exit_code: 2, stderr: "rebuild: \"other.json\": no such file or folder\n" }
     write_file("other.json", `{"steps": [{"name": " ", "command": "true"}]}`)
     refused = run_command("other.json")
     expect refused.exit_code == 2 and refused.stderr.contains(`"steps[0].name": can't be blank`)
+    declare([step("a", "fail", "", each("build.json", ".rebuild/journal"))])
+    expect run_command("").stderr.contains("which the builder itself uses")
+  })
+}
+
+test "an edit spreads only as far as outputs change" with scenarios {
+  with_project(chain(), () => {
+    expect build()
+      == ["ran last: it had no earlier success", "ran first: it had no earlier success"]
+    write_file("source", "one")
+    expect build() == ["skipped last: nothing changed", "skipped first: nothing changed"]
+    write_file("source", "two")
+    expect build() == [
+      "skipped last: ./out/size was made again, but came out unchanged",
+      "ran first: input source changed",
+    ]
+    write_file("source", "three")
+    expect build() == ["ran last: input ./out/size changed", "ran first: input source changed"]
+    expect read_file("final") == "5"
+  })
+}
+
+test "an output that's lost or edited is made again" with scenarios {
+  with_project(chain(), () => {
+    _ = build()
+    remove_file("out/size")
+    write_file("final", "9")
+    expect build() == [
+      "ran last: output final wasn't what it last made",
+      "ran first: output out/size was missing",
+    ]
+    expect read_file("final") == "3"
+  })
+}
+
+test "a failure or a cycle blocks only the steps that need it" with scenarios {
+  steps = [
+    step("a", "write a; fail", "", "a"),
+    step("b", "write b", "a", "b"),
+    step("c", "write c", "d", "c"),
+    step("d", "write d", "c", "d"),
+    step("e", "write e", "d", "e"),
+    step("f", "write f", "nowhere", "f"),
+    step("g", "say nothing", "", "g"),
+    step("h", "sleep 5; write h", "", "h"),
+  ]
+
+  with_project(steps, () => {
+    expect build(exit_code: 1) == [
+      "failed a: exit code 1 (it had to run because it had no earlier success)",
+      "blocked b: it needs a from a, which failed",
+      "blocked c: it needs d from d, which makes a cycle",
+      "blocked d: it needs c from c, which makes a cycle",
+      "blocked e: it needs d from d, which was blocked",
+      "blocked f: input nowhere is missing, and no step makes it",
+      "failed g: it didn't make g (it had to run because it had no earlier success)",
+      "ran h: it had no earlier success",
+    ]
+  })
+}
+
+test "as many commands run at once as are allowed" with scenarios {
+  jobs = each(1, 2, 3, 6)
+  with_project(List.filled_by(6, n => step("s{n}", "sleep 10", "", "")), () => {
+    began = Clock.monotonic()
+    _ = build("-j {jobs}")
+    expect 60s / jobs <= Clock.monotonic() - began < 60s / jobs + 5s
+  })
+}
+
+test "a step whose input is edited while it runs, even back again, runs again" with scenarios {
+  with_project([step("a", "sleep 2; read source; sleep 2; write a", "source", "a")], () => {
+    process = start_command("")
+    wait(1s)
+    write_file("source", "two")
+    wait(2s)
+    write_file("source", "one")
+    expect process.wait_for_exit(1m) == 0 and read_file("a") == "one"
+  })
+}
+
+test "a step that changes its own input fails in the end" with scenarios {
+  with_project([step("a", "say !; write source", "source", "")], () => {
+    expect build(exit_code: 1)[0].starts_with("failed a: its files kept changing")
+    expect read_file("source") == "one!!!!"
   })
 }

@@ -9,7 +9,7 @@ pub type InputName = Text where is_file_name(it), "must name a file"
 pub type OutputName = Text
   where is_file_name(it) and is_inside_project(it), "must name a file inside the project"
 
-pub data Step {
+pub data Step is Json {
   name: StepName,
   command: ShellLine,
   inputs: List<InputName> = [],

@@ -52,9 +52,13 @@ pub fn Schedule.end(edit self, step: Size) {
   @ready.push_front(step)
 }
 
-// The step won't run any more in this build.
-pub fn Schedule.settle(edit self, step: Size) {
-  @waiting.swap_remove(step)
+// The steps get no more turns in this build, even if they were waiting for each other.
+pub fn Schedule.settle(edit self, steps: [Size]) {
+  for step in steps { @waiting.swap_remove(step) }
+  for step in steps { @release_waiters(step) }
+}
+
+fn Schedule.release_waiters(edit self, step: Size) {
   waiters = @waiters.swap_remove(step) else return
   for waiter in waiters {
     edit makers = @waiting.get(waiter) else continue

@@ -17,11 +17,11 @@ test "no turn is given while every job is taken" {
 test "a step's turn comes when the last of its makers settles" {
   var schedule = all_waiting([[1, 2], [2], [1]])
   schedule.start(2)
-  schedule.settle(1)
+  schedule.settle([1])
   expect schedule.next() is none
   schedule.end(2)
   expect schedule.next() == 2
-  schedule.settle(2)
+  schedule.settle([2])
   expect schedule.next() == 0
   expect schedule.next() is none
 }
@@ -29,4 +29,11 @@ test "a step's turn comes when the last of its makers settles" {
 test "a cycle that also waits for another isn't yet a deadlock" {
   expect all_waiting([[1], [0, 2], [3], [2], [0]]).deadlocks() == [[2, 3]]
   expect all_waiting([[0], [2], [1]]).deadlocks().sorted() == [[0], [1, 2]]
+}
+
+test "settling a cycle gives turns only to the steps outside it" {
+  var schedule = all_waiting([[1], [0], [1]])
+  schedule.settle([0, 1])
+  expect schedule.next() == 2
+  expect schedule.next() is none
 }

@@ -1,0 +1,35 @@
+// Which step makes each file.
+import ./places
+import ./plan { Step }
+
+pub type BadOutput =
+  | shared(file: Text, first: Text, second: Text)
+  | reserved(file: Text, step: Text)
+
+pub BadOutput is Shown {
+  fn text(self) -> LogLine {
+    match self {
+      :shared(file, first, second) => "both {first} and {second} make {file}"
+      :reserved(file, step) => "{step} can't make {file}, which the builder itself uses"
+    }
+  }
+}
+
+// Returns the step that makes the file at each place. No output may be at or below a reserved
+// place.
+pub fn by_place(root: Str, steps: [Step], reserved: [Text]) -> Map<Text, Size> {
+  var makers = Map<Text, Size>()
+  for id, step in steps {
+    for file in step.outputs {
+      place = places.of_output(root, file)
+      if reserved.any(top => place == top or place.starts_with("{top}/")) {
+        fail BadOutput.reserved(file, step.name)
+      }
+
+      first = makers.get_or_insert(place, id)
+      if first != id { fail BadOutput.shared(file, steps[first].name, step.name) }
+    }
+  }
+
+  makers
+}

@@ -1,0 +1,56 @@
+// Helpers that run the real main in a project on a simulated machine.
+import io
+import json
+import tasks
+import server/scenarios { run_command, write_file }
+import ./places
+import ./plan { Step }
+
+pub fn step(name: Str, command: Str, inputs: Str, outputs: Str) -> Step {
+  Step {
+    name,
+    command,
+    inputs: inputs.words().map(word => plan.InputName(word)),
+    outputs: outputs.words().map(word => plan.OutputName(word)),
+  }
+}
+
+pub fn declare(steps: [Step]) {
+  write_file("build.json", `{"steps": ` + json.encode(steps) + "}")
+}
+
+// Builds, and returns the account's line for each step.
+pub fn build(arguments: Str = "-j 4", exit_code: Int = 0) -> List<Text> {
+  ended = run_command(arguments)
+  expect ended.exit_code == exit_code
+  lines = ended.stdout.lines()
+  lines[..lines.size - 1].map(line => line.words().list().join(" "))
+}
+
+// Stands in for /bin/sh. A command is a list of actions, with semicolons between them.
+pub fn shell() -> u8 {
+  var text = ""
+  for action in Env.args()[1].text().split(';') {
+    act(action.words().list(), edit text) catch _ { return 1 }
+  }
+
+  0
+}
+
+data Stopped {}
+
+fn act(words: [Str], edit text: Text) {
+  match words {
+    ["say", word] => text += word
+    ["read", file] => text += io.read_text(places.path(file))
+    ["measure", file] => text += "{io.read(places.path(file)).size}"
+    ["write", file] =>
+      io.open_to_write(places.path(file), durable: false).add(replace(edit text, ""))
+    ["sleep", seconds] => if tasks.sleep(1s * (seconds.to_int() else panic("not a number")))
+        is not :woke {
+      fail Stopped {}
+    }
+    ["fail"] => fail Stopped {}
+    else => panic("unknown action")
+  }
+}
