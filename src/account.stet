@@ -58,8 +58,10 @@ fn describe_cause(cause: Cause) -> Text {
   match cause {
     :never_succeeded => "it had no earlier success"
     :interrupted => "its last run was interrupted"
+    :read_too_early(file, maker) => "it read {file} before {maker} had made it"
     :changed(:command) => "its command changed"
     :changed(:input(file)) => "input {file} changed"
+    :changed(:input_unsteady(file)) => "{file} may have changed during its last run"
     :changed(:input_added(file)) => "input {file} was added"
     :changed(:input_dropped(file)) => "input {file} was dropped"
     :changed(:output(file)) => "output {file} wasn't what it last made"

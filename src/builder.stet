@@ -1,14 +1,16 @@
 // One build. It gathers the facts for each step's turn, and carries out what's decided.
 import io
+import system { FileTime }
 import tasks
 import ./account { Story }
 import ./commands { Commands, Ending }
 import ./decision { Attempt, Cause, Facts, Failure, Need, Outcome, decide }
-import ./freshness { Contents, Trace }
+import ./freshness { Content, Contents, Trace }
 import ./journal { Entry, Journal }
 import ./makers
 import ./places
 import ./plan { Step }
+import ./reports { Report }
 import ./schedule { Jobs, Schedule }
 import ./viewer { Look, Viewer }
 
@@ -27,7 +29,8 @@ pub type Builder {
   viewer: Viewer,
   commands: Commands,
   starting: List<Size> = [],  // These start together, so that they share one write to the journal.
-  runs: Map<Size, Run> = Map(),
+  round: Int = 0,  // This goes up each time that commands end.
+  runs: Map<Size, Run> = Map(),  // each step's latest
   attempts: Map<Size, Attempt> = Map(),
 }
 
@@ -37,7 +40,7 @@ pub fn Builder.new(build_file: Str, take steps: List<Step>, jobs: Jobs) -> Build
   var files = Viewer.new(state_file("clock"))
   reserved = files.route(build_file).last_items(1) + files.route(state_folder)
   by_place = makers.by_place(files.root, steps, reserved)
-  io.make_folders(places.path(state_folder))
+  io.make_folders(state_file("reports"))
   Builder {
     makers: by_place,
     stories: steps.map(step => Story { name: step.name }),
@@ -69,7 +72,9 @@ fn Builder.settle_all(edit self) {
 
     deadlocks = @schedule.deadlocks()
     if deadlocks.is_empty() { return }
-    for group in deadlocks { @block_cycle(group) }
+    for group in deadlocks {
+      if @schedule.has_room() { @break_deadlock(group) }
+    }
   }
 }
 
@@ -77,9 +82,12 @@ fn Builder.facts(edit self, id: Size) -> Facts {
   if not tasks.yield_now() { fail Interrupted {} }
   step = @steps[id]
   var facts = Facts { past: @journal.past(step.name), attempt: @attempts.get(id) }
-  for file in step.inputs {
+  declared = Set.of(step.inputs.map(file => Text(file)))
+  var files = copy declared
+  if facts.latest_trace() is some(trace) { files.extend(trace.reported) }
+  for file in files {
     if @maker_of(file) is some(maker) and not @stories[maker].is_current() {
-      need = Need { file, maker }
+      need = Need { file, maker, is_declared: declared.has(file) }
       if @stories[maker].outcome is none { facts.pending.push(need) } else { facts.lost.push(need) }
     } else {
       facts.inputs[file] = @viewer.look(file).content
@@ -90,10 +98,14 @@ fn Builder.facts(edit self, id: Size) -> Facts {
   facts
 }
 
+fn Builder.makers_on_route(edit self, file: Str) -> List<Size> {
+  @viewer.route(file).filter_map(place => @makers.get(place))
+}
+
 // A name may lead through links that steps make. Where it leads after one that isn't current is
 // anyone's guess, so that link's maker is the answer for now.
 fn Builder.maker_of(edit self, file: Str) -> Size? {
-  found = @viewer.route(file).filter_map(place => @makers.get(place))
+  found = @makers_on_route(file)
   found.first_where(maker => not @stories[maker].is_current()) else found.last()
 }
 
@@ -106,7 +118,7 @@ fn Builder.outputs_of(edit self, step: Step) -> Contents {
 fn Builder.take_turn(edit self, id: Size, facts: Facts) {
   match decide(@steps[id], facts) {
     :wait => @schedule.wait(id, Set.of(facts.pending.map(need => need.maker)))
-    :run(cause) => @prepare(id, cause, facts)
+    :run(cause) => @prepare(id, @explain(id, cause), facts)
     :settle(outcome) => {
       if outcome is :up_to_date { @stories[id].remade_input = @remade_input(facts) }
       @settle(id, outcome)
@@ -130,8 +142,19 @@ fn Builder.settle(edit self, id: Size, outcome: Outcome) {
   @schedule.settle([id])
 }
 
-fn Builder.block_cycle(edit self, group: [Size]) {
-  needs = group.map(id => @facts(id).pending[0])
+// A cycle through reported inputs may be out of date, so it's only real if none of its steps can
+// move.
+fn Builder.break_deadlock(edit self, group: [Size]) {
+  members = Set.of(group)
+  var needs = List<Need>()
+  for id in group {
+    facts = Facts { ..@facts(id), is_deadlocked: true }
+    is_stuck =
+      decide(@steps[id], facts) is :wait and facts.pending.all(need => members.has(need.maker))
+    if not is_stuck { return @take_turn(id, facts) }
+    needs.push(facts.pending[0])
+  }
+
   for at, id in group { @stories[id].outcome = :blocked(:cycle(needs[at])) }
   @schedule.settle(group)
 }

@@ -20,8 +20,9 @@ pub type Commands { running: Children<Size>, printers: Map<Size, Printer> = Map(
 
 pub fn Commands.new() -> Commands { Commands { running: Children<Size>.new(0) } }
 
-pub fn Commands.start(edit self, id: Size, step: Step) {
+pub fn Commands.start(edit self, id: Size, step: Step, take settings: List<exec.EnvVar> = []) {
   options = exec.Start {
+    settings,
     output: :pipe,
     error: :same_as_output,
     // Nothing that the command started is left to write to its outputs after it has ended.

@@ -4,7 +4,7 @@ import ./journal { Past }
 import ./plan { Step }
 
 // An input that another step makes.
-pub data Need { file: Text, maker: Size }
+pub data Need { file: Text, maker: Size, is_declared: Bool = true }
 
 // A run in this build. Whether it succeeded or failed, it only counts if what it read is current.
 pub data Attempt { trace: Trace, failure: Failure? = none }
@@ -16,10 +16,17 @@ pub data Facts {
   lost: List<Need> = [],     // inputs whose makers failed or were blocked
   inputs: Contents = Map(),  // all the other inputs
   outputs: Contents = Map(),
+  is_deadlocked: Bool = false,  // The pending inputs' makers are waiting for this step.
 }
 
 pub type Decision = wait | run(Cause) | settle(Outcome)
-pub type Cause = never_succeeded | interrupted | changed(Change)
+
+pub type Cause =
+  | never_succeeded
+  | interrupted
+  | changed(Change)
+  | read_too_early(file: Text, maker: Text)
+
 pub type Outcome = built | up_to_date | failed(Failure) | blocked(Obstacle)
 
 pub type Failure =
@@ -71,12 +78,26 @@ pub fn decide(step: Step, facts: Facts) -> Decision {
   }
 
   // No command starts before its declared inputs are made.
-  claim if result is :run(_) { facts.pending.is_empty() and facts.lost.is_empty() }
+  claim if result is :run(_) {
+    facts.pending.all(need => not need.is_declared) and facts.lost.all(need => not need.is_declared)
+  }
 
-  if facts.lost.first() is some(need) { return :settle(:blocked(:lost(need))) }
-  if not facts.pending.is_empty() { return :wait }
+  // A step is only held up by something that it needs.
+  claim if result is :wait { not facts.pending.is_empty() }
+  claim if result is :settle(:blocked(:lost(need))) { facts.lost.has(need) }
+
+  if facts.lost.first_where(need => need.is_declared) is some(need) {
+    return :settle(:blocked(:lost(need)))
+  }
+
+  if facts.pending.any(need => need.is_declared or not facts.is_deadlocked) { return :wait }
   if unusable_input(step, facts.inputs) is some(obstacle) { return :settle(:blocked(obstacle)) }
+
+  // A step that has changed may no longer read what it once reported, and only a run can tell. So a
+  // reported input that can't be had stops just a step that's sure to ask for it again.
   if facts.input_cause(step) is some(cause) { return :run(cause) }
+  if not facts.pending.is_empty() { return :wait }
+  if facts.lost.first() is some(need) { return :settle(:blocked(:lost(need))) }
   facts.judge_outputs(step)
 }
 

@@ -20,6 +20,7 @@ pub data Trace {
 pub type Change =
   | command
   | input(Text)
+  | input_unsteady(Text)
   | input_added(Text)
   | input_dropped(Text)
   | output(Text)
@@ -69,7 +70,9 @@ pub fn Trace.input_change(self, step: Step, now: Contents) -> Change? {
   }
 
   for name, content in now {
-    if not (@inputs.get(name) is some(was) and was.matches(content)) { return :input(name) }
+    was = @inputs.get(name) else return :input_added(name)
+    if was is :unsteady { return :input_unsteady(name) }
+    if not was.matches(content) { return :input(name) }
   }
 
   none

@@ -31,8 +31,10 @@ test "an input may be edited, removed or created" {
 }
 
 test "an input whose content wasn't known always counts as changed" {
-  unknown = only("a.c", each(Content.unsteady, :unreadable("denied")))
-  expect Trace { ..last_run, inputs: unknown }.input_change(compile, unknown) == :input("a.c")
+  content = each(Content.unsteady, :unreadable("denied"))
+  unknown = only("a.c", content)
+  expected: Change = if content is :unsteady { :input_unsteady("a.c") } else { :input("a.c") }
+  expect Trace { ..last_run, inputs: unknown }.input_change(compile, unknown) == expected
 }
 
 test "an output may be edited, removed or newly declared" {

@@ -55,3 +55,14 @@ fn link_target(place: Str) -> Text? {
   target = file_details.link_target(path(place)) catch _ { return none }
   system.decode_file_name(target)
 }
+
+// Whether what's at the place may have changed since `time`. If nothing is there, only a folder
+// above it can show that nothing was removed.
+pub fn may_have_changed(place: Str, time: system.FileTime) -> Bool {
+  var nearest = place
+  loop {
+    found = file_details.metadata(path(nearest), follow: false) catch _ { return true }
+    if found is some(entry) { return entry.changed >= time }
+    nearest = folder_of(nearest)
+  }
+}

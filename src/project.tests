@@ -43,6 +43,14 @@ fn act(words: [Str], edit text: Text) {
   match words {
     ["say", word] => text += word
     ["read", file] => text += io.read_text(places.path(file))
+    ["report", file] => {
+      list = Env.get("REBUILD_READS") else panic("the builder sets it")
+      io.open_to_write("{list}", durable: false).add("{file}\n")
+    }
+    ["include", file] => {
+      act(["report", file], edit text)
+      act(["read", file], edit text)
+    }
     ["measure", file] => text += "{io.read(places.path(file)).size}"
     ["write", file] =>
       io.open_to_write(places.path(file), durable: false).add(replace(edit text, ""))

@@ -1,14 +1,38 @@
 // Starts commands, and records what each one read and made.
 part of builder
 
-// A step that changes its own input would otherwise run forever.
-const max_reruns = 3
+// A step that changes its own input would otherwise run forever. Reading a file too early doesn't
+// count, since that can only happen once for each maker.
+const max_tries = 4
 
-// A command that's running, and how the inputs that were known looked before it began.
-type Run { before: Map<Text, Look> }
+type Run {
+  before: Map<Text, Look>,  // how the inputs that were known looked before it began
+  first_round: Int,
+  last_round: Int? = none,
+  began: FileTime? = none,
+}
+
+fn Builder.report(self, id: Size) -> Report {
+  Report { stem: "{@viewer.root}/{state_folder}/reports/{id}" }
+}
+
+// Whether `maker`'s command has been running at any time since `reader`'s latest run began.
+fn Builder.has_run_since(self, maker: Size, reader: Size) -> Bool {
+  reading = @runs.get(reader) else return false
+  making = @runs.get(maker) else return false
+  not (making.last_round is some(last) and last <= reading.first_round)
+}
+
+// Names the step that's responsible, if the cause is an input that was made after it was read.
+fn Builder.explain(edit self, id: Size, cause: Cause) -> Cause {
+  :changed(:input(file) | :input_unsteady(file)) = cause else return cause
+  maker = @makers_on_route(file).first_where(maker => @has_run_since(maker, id)) else return cause
+  :read_too_early(file, @steps[maker].name)
+}
 
 fn Builder.prepare(edit self, id: Size, cause: Cause, facts: Facts) {
-  if @stories[id].runs.size > max_reruns { return @settle(id, :failed(:keeps_changing(cause))) }
+  tries = (@stories[id].runs + [cause]).count(each => each is not :read_too_early(_, _))
+  if tries > max_tries { return @settle(id, :failed(:keeps_changing(cause))) }
 
   var before = Map<Text, Look>()
   for file, _ in facts.inputs { before[file] = @viewer.look(file) }
@@ -18,7 +42,7 @@ fn Builder.prepare(edit self, id: Size, cause: Cause, facts: Facts) {
     return @settle(id, :failed(:not_run(e.unquoted())))
   }
 
-  @runs[id] = Run { before }
+  @runs[id] = Run { before, first_round: @round }
   @schedule.start(id)
   @starting.push(id)
 }
@@ -36,10 +60,11 @@ fn Builder.start_commands(edit self) {
   if starting.is_empty() { return }
 
   @journal.add(starting.map(id => Entry.started(@steps[id].name)))
-  _ = @viewer.next_tick()
+  began = @viewer.next_tick()
   for id in starting {
     io.print_error("running {@steps[id].name}")
-    @commands.start(id, @steps[id])
+    @runs[id].began = began
+    @commands.start(id, @steps[id], @report(id).begin())
   }
 }
 
@@ -48,6 +73,7 @@ fn Builder.record(edit self, endings: [Ending]) {
   if tasks.is_canceled() { fail Interrupted {} }
 
   @viewer.refresh()
+  @round += 1
   var entries = List<Entry>()
   for ending in endings {
     attempt = @attempt_of(ending)
@@ -59,6 +85,7 @@ fn Builder.record(edit self, endings: [Ending]) {
     }
 
     @attempts[ending.step] = attempt
+    @runs[ending.step].last_round = @round
     @schedule.end(ending.step)
   }
 
@@ -66,16 +93,51 @@ fn Builder.record(edit self, endings: [Ending]) {
 }
 
 fn Builder.attempt_of(edit self, ending: Ending) -> Attempt {
-  step = @steps[ending.step]
-  run = @runs.swap_remove(ending.step) else panic("only a command that was started can end")
-  var inputs = Contents()
-  for file in step.inputs {
-    after = @viewer.look(file)
-    inputs[file] = if run.before[file] == after { after.content } else { :unsteady }
+  id = ending.step
+  step = @steps[id]
+  var trace = Trace {
+    command: step.command,
+    inputs: Map(),
+    reported: [],
+    outputs: @outputs_of(step),
   }
 
-  trace = Trace { command: step.command, inputs, reported: [], outputs: @outputs_of(step) }
-  Attempt { failure: ending.failure else output_failure(trace.outputs), trace }
+  var failure = ending.failure else output_failure(trace.outputs)
+  for file in step.inputs { trace.inputs[file] = @content_read(id, file) }
+
+  reported = @report(id).collect() catch e {
+    if e.reason is :canceled { fail e }
+    return Attempt { trace, failure: failure else :unreadable("its report", "{e.reason}") }
+  }
+
+  for file in reported {
+    if @makers_on_route(file).has(id) { continue }  // A step may read back its own output.
+    content = @content_read(id, file)
+    if content is :unreadable(why) and @maker_of(file) is none {
+      failure = failure else :unreadable(file, why)
+    } else {
+      trace.inputs[file] = content
+      trace.reported.push(file)
+    }
+  }
+
+  Attempt { trace, failure }
+}
+
+// What a command that has just ended saw in a file. That's what is there now, provided that the
+// file held still for the whole run.
+fn Builder.content_read(edit self, id: Size, file: Str) -> Content {
+  if @makers_on_route(file).any(maker => @has_run_since(maker, id)) { return :unsteady }
+
+  after = @viewer.look(file)
+  held_still = if @runs[id].before.get(file) is some(before) {
+    before == after
+  } else {
+    began = @runs[id].began else panic("only a command that was started can end")
+    not @viewer.route(file).any(place => places.may_have_changed(place, began))
+  }
+
+  if held_still { after.content } else { :unsteady }
 }
 
 fn output_failure(outputs: Contents) -> Failure? {
