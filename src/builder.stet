@@ -41,13 +41,14 @@ pub fn Builder.new(build_file: Str, take steps: List<Step>, jobs: Jobs) -> Build
   reserved = files.route(build_file).last_items(1) + files.route(state_folder)
   by_place = makers.by_place(files.root, steps, reserved)
   io.make_folders(state_file("reports"))
+  lock = commands.take_lock(state_file("lock"))
   Builder {
     makers: by_place,
     stories: steps.map(step => Story { name: step.name }),
     schedule: Schedule.new(steps.size, jobs),
     journal: Journal.open(state_file("journal")),
     viewer: files,
-    commands: Commands.new(),
+    commands: Commands.new(lock),
     steps,
   }
 }

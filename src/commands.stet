@@ -2,6 +2,7 @@
 import children { Children }
 import exec
 import io
+import net
 import tasks
 import ./decision { Failure }
 import ./plan { Step }
@@ -12,13 +13,36 @@ pub const grace = 2s
 // A longer line is printed in pieces, so that no command can fill the builder's memory.
 const max_held_bytes = 64 << 10
 
+// This is long enough for the commands of a build that was killed to be gone.
+const lock_wait = 2s
+
+pub data Busy {}
+
+pub Busy is Shown {
+  fn text(self) -> LogLine { "another build is running in this folder" }
+}
+
+pub type Lock { held: io.Lock, for_commands: net.Conn }
+
+pub fn take_lock(file: Path) -> Lock {
+  held = io.lock(file, lock_wait) catch io.Error { reason: :busy, .. } { fail Busy {} }
+  match Exec.from_file(held.file, 0) {
+    :ok(for_commands) => Lock { held, for_commands }
+    :failed(reason) => fail io.error(file, reason)
+  }
+}
+
 pub data Ending { step: Size, failure: Failure? }
 
 type Printer { name: Text, held: List<u8> = [] }
 
-pub type Commands { running: Children<Size>, printers: Map<Size, Printer> = Map() }
+pub type Commands { running: Children<Size>, lock: Lock?, printers: Map<Size, Printer> = Map() }
 
-pub fn Commands.new() -> Commands { Commands { running: Children<Size>.new(0) } }
+// Each command gets a copy of `lock`. So if the builder is killed, the next one can't begin until
+// these commands are gone too.
+pub fn Commands.new(take lock: Lock? = none) -> Commands {
+  Commands { running: Children<Size>.new(0), lock }
+}
 
 pub fn Commands.start(edit self, id: Size, step: Step, take settings: List<exec.EnvVar> = []) {
   options = exec.Start {
@@ -27,6 +51,9 @@ pub fn Commands.start(edit self, id: Size, step: Step, take settings: List<exec.
     error: :same_as_output,
     // Nothing that the command started is left to write to its outputs after it has ended.
     group: :tree(0s),
+    extra_fds: if @lock is some(lock) { [lock.for_commands.id()] } else { [] },
+    first_extra_fd: 10,  // Shell scripts use the ones below this.
+    input_permit: exec.any_input(),
   }
 
   started = exec.start(exec.any_shell("/bin/sh", step.command), options)

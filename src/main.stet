@@ -4,8 +4,10 @@
 import cli
 import cores
 import io
+import sockets
 import ./account
 import ./builder { Builder }
+import ./commands
 import ./plan
 import ./schedule { Jobs }
 
@@ -33,7 +35,7 @@ fn run(options: Options) -> u8 {
     }
   }
 
-  io.write_stdout(account.write(build.stories)) catch e {
+  as_cleanup(() => io.write_stdout(account.write(build.stories))) catch e {
     return io.report(3, "rebuild: the account was lost: {e}")
   }
 
@@ -42,5 +44,8 @@ fn run(options: Options) -> u8 {
 
 fn main() -> u8 {
   options = cli.read<Options>("rebuild") catch e { return cli.report(e) }
-  run(options)
+  (exit_code, received) =
+    sockets.until_signal([:int, :term, :hup], commands.grace + 5s, () => run(options))
+  if received is some(signal) { Signals.exit_with_signal(signal) }
+  exit_code
 }

@@ -1,6 +1,6 @@
 // These tests run the real main on a simulated machine.
 import server/scenarios {
-  CommandResult, read_file, remove_file, run_command, start_command, wait, write_file,
+  CommandResult, power_loss, read_file, remove_file, run_command, start_command, wait, write_file,
 }
 import ./plan { Step }
 import ./project { build, declare, step }
@@ -218,4 +218,79 @@ test "a step may report its own output, but not a folder" with scenarios {
       expect lines[1].starts_with("failed b: /tmp can't be read")
     },
   )
+}
+
+test "an interrupted step runs again, even if it left the bytes of its last success"
+    with scenarios {
+  steps = [
+    step("a", "read source; write a; sleep 10", "source", "a"),
+    step("b", "write b", "", "b"),
+  ]
+  with_project(steps, () => {
+    _ = build()
+    remove_file("a")
+    process = start_command("")
+    wait(1s)
+    process.signal(each(:int, :term, :hup, :kill))
+    expect process.wait_for_exit(5s) is some(code) and code > 128
+    expect read_file("a") == "one"
+    expect build() == ["ran a: its last run was interrupted", "skipped b: nothing changed"]
+  })
+}
+
+test "Ctrl-C still gives an account, and finished work is kept" with scenarios {
+  with_project([step("a", "write a", "", "a"), step("b", "sleep 10; write b", "a", "b")], () => {
+    process = start_command("")
+    wait(1s)
+    process.signal(:int)
+    expect process.wait_for_exit(5s) == 130
+    expect process.stdout().lines() == [
+      "ran     a: it had no earlier success",
+      "stopped b: the build was stopped first (it had to run because it had no earlier success)",
+      "2 steps, 1 ran, 1 stopped",
+    ]
+    expect build() == ["skipped a: nothing changed", "ran b: its last run was interrupted"]
+  })
+}
+
+test "a second build in the same folder is refused" with scenarios {
+  with_project([step("a", "sleep 10; say x; write a", "", "a")], () => {
+    first = start_command("")
+    wait(1s)
+    expect run_command("") == CommandResult {
+      exit_code: 2,
+      stderr: "rebuild: another build is running in this folder\n",
+    }
+
+    expect first.wait_for_exit(1m) == 0 and read_file("a") == "x"
+  })
+}
+
+// These steps sync their outputs, because the simulation may also cut the power after a later
+// build.
+test "whatever fails during a build, the next one makes the right outputs" with scenarios {
+  steps = [
+    step("a", "say <; write a; include gen/h; write a; sync a", "", "a"),
+    step("gen", "say [; write gen/h; read source; write gen/h; sync gen/h", "source", "gen/h"),
+  ]
+
+  with_project(steps, () => {
+    if each(false, true) { _ = build() }
+    write_file("source", "two")
+    ended = simulate(() => run_command("-j 2"))
+    if ended.exit_code == 0 { expect ended.stdout.ends_with("2 steps, 2 ran\n") }
+    _ = build()
+    expect read_file("a") == "<[two"
+    expect build() == ["skipped a: nothing changed", "skipped gen: nothing changed"]
+  })
+}
+
+test "outputs that a power cut took after their step's success are made again" with scenarios {
+  with_project(chain(), () => {
+    _ = build()
+    power_loss()
+    expect read_file("final") != "3"
+    _ = build()
+    expect read_file("final") == "3"
+  })
 }

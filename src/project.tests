@@ -58,6 +58,7 @@ fn act(words: [Str], edit text: Text) {
         is not :woke {
       fail Stopped {}
     }
+    ["sync", file] => for name in [file, places.folder_of(file), "."] { io.sync(places.path(name)) }
     ["fail"] => fail Stopped {}
     else => panic("unknown action")
   }
