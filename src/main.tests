@@ -294,3 +294,14 @@ test "outputs that a power cut took after their step's success are made again" w
     expect read_file("final") == "3"
   })
 }
+
+test "a depfile reports inputs too, and one that isn't understood fails its step" with scenarios {
+  with_project(
+    [step("a", "depfile a.o: source", "", ""), step("b", "depfile source", "", "")],
+    () => {
+      expect build(exit_code: 1)[1].starts_with("failed b: its report can't be read: the depfile")
+      write_file("source", "two")
+      expect build(exit_code: 1)[0] == "ran a: input source changed"
+    },
+  )
+}

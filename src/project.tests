@@ -47,6 +47,10 @@ fn act(words: [Str], edit text: Text) {
       list = Env.get("REBUILD_READS") else panic("the builder sets it")
       io.open_to_write("{list}", durable: false).add("{file}\n")
     }
+    ["depfile", ..] => {
+      rules = Env.get("REBUILD_DEPFILE") else panic("the builder sets it")
+      io.save("{rules}", words[1..].join(" "))
+    }
     ["include", file] => {
       act(["report", file], edit text)
       act(["read", file], edit text)

@@ -106,8 +106,8 @@ fn Builder.attempt_of(edit self, ending: Ending) -> Attempt {
   for file in step.inputs { trace.inputs[file] = @content_read(id, file) }
 
   reported = @report(id).collect() catch e {
-    if e.reason is :canceled { fail e }
-    return Attempt { trace, failure: failure else :unreadable("its report", "{e.reason}") }
+    if tasks.is_canceled() { fail Interrupted {} }
+    return Attempt { trace, failure: failure else :unreadable("its report", "{e}") }
   }
 
   for file in reported {
