@@ -47,6 +47,15 @@ fn act(words: [Str], edit text: Text) {
       list = Env.get("REBUILD_READS") else panic("the builder sets it")
       io.open_to_write("{list}", durable: false).add("{file}\n")
     }
+    // Does what a file says, so that what a step reads next depends on what it has read so far.
+    ["obey", file] => {
+      act(["report", file], edit text)
+      for action in io.read_text(places.path(file)).split(';') {
+        act(action.words().list(), edit text)
+      }
+    }
+    ["quote", ..] => text += words[1..].join(" ") + ";"
+    [] | ["#", ..] => {}
     ["depfile", ..] => {
       rules = Env.get("REBUILD_DEPFILE") else panic("the builder sets it")
       io.save("{rules}", words[1..].join(" "))
