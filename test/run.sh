@@ -1,0 +1,116 @@
+#!/bin/sh
+# Tries the built program, $PROGRAM, with real commands, files and signals.
+set -eu
+
+# Builds, saves what's printed in the files out and err, and checks the exit code.
+build() {
+  expected_code=$1
+  shift
+  code=0
+  "$PROGRAM" "$@" > out 2> err || code=$?
+  [ "$code" = "$expected_code" ] || { echo "$PWD: exit code $code: $(cat out err)"; exit 1; }
+}
+
+expect_text() {
+  grep -qF -- "$2" "$1" || { echo "$PWD: expected '$2' in $1, but got: $(cat "$1")"; exit 1; }
+}
+
+await_file() {
+  tries=0
+  until [ -s "$1" ]; do
+    tries=$((tries + 1))
+    [ "$tries" -lt 600 ] || { echo "$PWD: $1 never came"; exit 1; }
+    sleep 0.05
+  done
+}
+
+# Moves to a new folder, whose build file is standard input.
+top=$PWD
+project() {
+  mkdir "$top/$1"
+  cd "$top/$1"
+  cat > build.json
+}
+
+# A file that's yet to be made is reported after a cd, and through a link to its folder.
+project hidden <<'END'
+{"steps": [
+  {"name": "use", "outputs": ["result"],
+   "command": "(cd / && echo include/h >> \"$REBUILD_READS\"); cat include/h > result"},
+  {"name": "gen", "command": "head -1 source > made/h", "inputs": ["source"], "outputs": ["made/h"]}
+]}
+END
+ln -s made include
+printf 'one\nnote\n' > source
+build 0 -j 1
+expect_text out 'again because it read include/h before gen had made it'
+expect_text err 'use | cat:'
+printf 'one\nedit\n' > source
+build 0
+expect_text out 'skipped use: include/h was made again, but came out unchanged'
+cp -p source times
+printf 'two\nedit\n' > source
+touch -r times source
+build 0
+expect_text result two
+touch source made/h result
+build 0
+expect_text out '2 steps, 2 skipped'
+build 2 -j 0
+
+# These commands touch their inputs' metadata, or make links, and that isn't a change.
+project links <<'END'
+{"steps": [
+  {"name": "hard", "command": "chmod +x source; ln source hard", "inputs": ["source"], "outputs": ["hard"]},
+  {"name": "soft", "command": "ln -s hard soft", "inputs": ["hard"], "outputs": ["soft"]},
+  {"name": "use", "command": "cat soft >> result", "inputs": ["soft"], "outputs": ["result"]}
+]}
+END
+for word in one two; do
+  echo $word > source
+  build 0
+  [ "$(grep -c running err)" = 3 ]
+  [ "$(cat result)" = $word ]
+done
+
+project failures <<'END'
+{"steps": [
+  {"name": "background", "command": "echo half > a; (sleep 20; echo rest >> a) &", "outputs": ["a"]},
+  {"name": "quiet", "command": "echo half > q; (sleep 20; echo rest) >> q 2>&1 &", "outputs": ["q"]},
+  {"name": "killed", "command": "echo half > b; kill -9 $$", "outputs": ["b"]},
+  {"name": "folder", "command": "true", "outputs": ["keep"]},
+  {"name": "pipe", "command": "true", "inputs": ["pipe"]}
+]}
+END
+mkdir keep
+touch keep/file
+mkfifo pipe
+build 1
+expect_text out 'failed  background: it left processes running'
+expect_text out 'failed  quiet: it left processes running'
+expect_text out 'failed  killed: killed by signal 9'
+expect_text out "failed  folder: it couldn't be run"
+expect_text out "blocked pipe: input pipe can't be read"
+[ -f keep/file ]
+
+# The command exits with 0 when it's told to stop, and has a child of its own.
+for signal in TERM KILL; do
+  project $signal <<'END'
+{"steps": [
+  {"name": "slow", "outputs": ["a"],
+   "command": "trap 'exit 0' TERM; echo half >> a; [ -f pid ] || { sleep 30 & echo $! > pid; wait; }; echo rest >> a"}
+]}
+END
+  "$PROGRAM" > first 2>&1 &
+  builder=$!
+  await_file pid
+  build 2
+  expect_text err 'another build is running'
+  kill -s $signal $builder
+  wait $builder 2> /dev/null && exit 1
+  [ $signal = KILL ] || expect_text first 'stopped slow'
+  build 0
+  expect_text out 'slow: its last run was interrupted'
+  printf 'half\nrest\n' | cmp - a
+  if kill -0 "$(cat pid)" 2> /dev/null; then echo "a process outlived its build"; exit 1; fi
+done
