@@ -80,7 +80,8 @@ fn Builder.record(edit self, endings: [Ending]) {
     name = @steps[ending.step].name
     match attempt.failure {
       none => entries.push(:succeeded(name, attempt.trace))
-      some(:killed(_) | :left_processes) => {}  // It was interrupted, so it stays unfinished.
+      // An interrupted run stays unfinished. A shell gives a killed child's signal as 128 and more.
+      some(:killed(_) | :exited(129..=192) | :left_processes) => {}
       some(_) => entries.push(:failed(name))
     }
 

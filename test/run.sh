@@ -93,6 +93,19 @@ expect_text out "failed  folder: it couldn't be run"
 expect_text out "blocked pipe: input pipe can't be read"
 [ -f keep/file ]
 
+# A program is killed after it has written the bytes of the last success, and its shell lives on.
+project victim <<'END'
+{"steps": [
+  {"name": "a", "command": "echo a > a; [ ! -f die ] || sh -c 'kill -9 $$'; exit $?", "outputs": ["a"]}
+]}
+END
+build 0
+mv a die
+build 1
+rm die
+build 0
+expect_text out 'a: its last run was interrupted'
+
 # The command exits with 0 when it's told to stop, and has a child of its own.
 for signal in TERM KILL; do
   project $signal <<'END'
