@@ -9,6 +9,8 @@ import tasks
 import ./freshness { Content }
 import ./places
 
+const max_tick_ms = 5000  // The slowest disks tick every 2 s.
+
 // Writing to a file or replacing it changes its Version. A chmod or a new hard link doesn't.
 pub data Version { device: Int, inode: Int, size: Int, modified: FileTime }
 
@@ -90,7 +92,7 @@ fn Viewer.read(edit self, path: Path) -> Look {
 pub fn Viewer.next_tick(edit self) -> FileTime {
   file = io.open_to_write(@clock_file, durable: false)
   first = touch(file)
-  loop {
+  for _ in 0..max_tick_ms {
     time = touch(file)
     if time != first {
       @disk_time = time
@@ -99,6 +101,8 @@ pub fn Viewer.next_tick(edit self) -> FileTime {
 
     if tasks.sleep(1ms) is not :woke { fail file.error(:canceled) }
   }
+
+  fail file.error(:unsupported)
 }
 
 fn touch(file: io.File) -> FileTime {
