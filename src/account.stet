@@ -32,7 +32,7 @@ pub fn write(stories: [Story]) -> Text {
 
   totals = Heading.all.filter_map(kind => {
     count = stories.count(story => heading(story.outcome) == kind)
-    if count > 0 { some(", {count} {kind.name}") } else { none }
+    if count > 0 { some(", {count.with_commas()} {kind.name}") } else { none }
   })
 
   "{text}{stories.size.with_noun("step", "steps")}{totals.join("")}\n"
