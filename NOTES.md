@@ -4,6 +4,12 @@
 - **An interrupted run leaves exactly the bytes of the last success. Does the step run again?** Rule 1
   says no, and rule 2 says yes. We take the safer one: it runs again. A step with no outputs has
   nothing to distrust, so rule 1 decides.
+- **Does the environment count as an input?** We say no. A change of variables or of compiler reruns
+  nothing, unless it's in the command or in a declared or reported file.
+- **How far does rule 3 reach for an edit during a run?** The builder doesn't see a command's reads, so
+  it goes by contents and file times. It misses a known input that's changed and then put back with its
+  old time, and a folder that's swapped above a file during the run that first reports it. An edit after
+  a step has settled is left to the next build.
 
 ## Rules that must always hold
 1. A step whose command and inputs are byte for byte the same as at its last success, with its
@@ -13,3 +19,27 @@
 4. After a build that succeeds, my outputs are what a build from scratch would have made.
 5. No more commands run at once than I allowed, and none starts before its declared inputs are made.
 6. The build ends when its commands do, and its account gives a true reason for every step.
+
+## Other rules
+- A step is known by its name, so a renamed one runs again. One that's taken out and put back doesn't.
+- File names are relative to the folder that the builder is run in, wherever the build file is.
+- An output's name is relative and has no `..`, though its folder may be a link. It can't be the build
+  file, be in .rebuild/, or belong to two steps. An unknown field in the build file is refused too.
+- Adding or dropping a declared input reruns the step, unless the step also reported that file.
+- A file's permissions and times aren't part of its content.
+- After a failure, the steps that don't need the failed one carry on. What it wrote stays, to look at.
+- A step fails if it doesn't make an output, leaves a process running, or reports something that can't
+  be read, such as a folder.
+- A command that's killed, or that exits with 129 to 192 as a shell then does, counts as interrupted.
+- A missing declared input blocks its step. A missing reported one doesn't, and the step runs again
+  when it appears.
+- A step that newly reports a missing file runs a second time if that file's folder changed during the
+  run, since the file might have been removed after it was read.
+- A step whose files keep changing under it fails after four runs in one build, so it shouldn't report
+  its own scratch files. Runs that follow a read of a file that was yet to be made aren't counted.
+- Steps in a cycle are blocked, and that includes a step that declares its own output as an input.
+- A reported input that can't be made, through a failure or a cycle, only blocks a step that's otherwise
+  unchanged. A changed step runs, to show whether it still reads that file.
+- Commands get no standard input. When the build is stopped, they have 2 s after SIGTERM.
+- A second build in the same folder waits 2 s for the first, and is then refused.
+- A damaged line in the journal is dropped with a warning, so its step may run again.
