@@ -269,6 +269,7 @@ test "a second build in the same folder is refused" with scenarios {
 // These steps sync their outputs, because the simulation may also cut the power after a later
 // build.
 test "whatever fails during a build, the next one makes the right outputs" with scenarios {
+  set_time_limit(120s)
   steps = [
     step("a", "say <; write a; include gen/h; write a; sync a", "", "a"),
     step("gen", "say [; write gen/h; read source; write gen/h; sync gen/h", "source", "gen/h"),
