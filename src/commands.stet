@@ -32,7 +32,7 @@ pub fn take_lock(file: Path) -> Lock {
   }
 }
 
-pub data Ending { step: Size, failure: Failure? }
+pub data Ending { step: Size, ended: exec.RunResult }
 
 type Printer { name: Text, held: List<u8> = [] }
 
@@ -76,7 +76,7 @@ pub fn Commands.wait(edit self) -> List<Ending> {
         :exited(step, ended) => {
           @printers[step].flush()
           @printers.swap_remove(step)
-          endings.push(Ending { step, failure: failure_of(ended) })
+          endings.push(Ending { step, ended })
         }
       }
     }
@@ -90,11 +90,11 @@ pub fn Commands.stop_all(edit self) {
   for _, edit printer in @printers { printer.flush() }
 }
 
-fn failure_of(ended: exec.RunResult) -> Failure? {
-  claim (result is none) == (ended.status is :exited(0) and ended.complete)
+pub fn Ending.failure(self) -> Failure? {
+  claim (result is none) == (@ended.status is :exited(0) and @ended.complete)
 
-  match ended.status {
-    :exited(0) => if ended.complete { none } else { :left_processes }
+  match @ended.status {
+    :exited(0) => if @ended.complete { none } else { :left_processes }
     :exited(code) => :exited(code)
     :killed(signal) => :killed(signal)
     :needs_terminal => :not_run("it needs the terminal")
@@ -102,6 +102,17 @@ fn failure_of(ended: exec.RunResult) -> Failure? {
     :failed(cause) => :not_run("/bin/sh: {cause}")
     :timed_out | :too_large | :canceled =>
       panic("a command has no limits, and only stop_all stops one")
+  }
+}
+
+// Whether some part of the command may have been stopped before it was done.
+pub fn Ending.is_interrupted(self) -> Bool {
+  match @ended.status {
+    // A shell gives a killed child's signal as 128 and more.
+    :exited(code) => code is 129..=192 or not @ended.complete
+    :killed(_) | :needs_terminal | :timed_out | :too_large | :canceled => true
+    :failed(:busy | :canceled | :other) => true  // It may have started all the same.
+    :failed(_) | :not_runnable => false
   }
 }
 

@@ -6,6 +6,10 @@ fn printed() -> Text {
   Stderr.write.calls.map(call => call.args.bytes.utf8_lossy()).join("")
 }
 
+fn Commands.next_failures(edit self) -> List<(Size, Failure?)> {
+  @wait().map(ending => (ending.step, ending.failure()))
+}
+
 test "commands run side by side, and their lines aren't mixed" {
   Exec.register("/bin/sh", Script { steps: [:stdout("o"), :sleep(2s), :stdout("ne\ntwo")] }, [
     "slow",
@@ -14,8 +18,8 @@ test "commands run side by side, and their lines aren't mixed" {
   var commands = Commands.new()
   commands.start(0, Step { name: "a", command: "slow" })
   commands.start(1, Step { name: "b", command: "bad" })
-  expect commands.wait() == [Ending { step: 1, failure: :exited(3) }]
-  expect commands.wait() == [Ending { step: 0, failure: none }]
+  expect commands.next_failures() == [(1, :exited(3))]
+  expect commands.next_failures() == [(0, none)]
   expect printed() == "b | oops\na | one\na | two\n"
 }
 
@@ -23,5 +27,20 @@ test "a command that can't start has failed" {
   Exec.register("/bin/sh", Script { runnable: false })
   var commands = Commands.new()
   commands.start(0, Step { name: "a", command: "true" })
-  expect commands.wait() == [Ending { step: 0, failure: :not_run("/bin/sh didn't start") }]
+  expect commands.next_failures() == [(0, :not_run("/bin/sh didn't start"))]
+}
+
+fn ending(status: exec.ExitStatus, complete: Bool = true) -> Ending {
+  Ending { step: 0, ended: exec.RunResult { status, complete } }
+}
+
+test "a command isn't interrupted if all of it ended by itself, or it never began" {
+  expect not ending(:exited(each(0, 1, 128, 193, 255))).is_interrupted()
+  expect not ending(each(:not_runnable, :failed(:missing)), complete: false).is_interrupted()
+}
+
+test "a command is interrupted if it, or a process of its own, was killed or stopped" {
+  expect ending(:exited(each(0, 1)), complete: false).is_interrupted()
+  expect ending(each(:killed(9), :exited(129), :exited(192), :needs_terminal, :failed(:busy)))
+    .is_interrupted()
 }

@@ -78,11 +78,12 @@ fn Builder.record(edit self, endings: [Ending]) {
   for ending in endings {
     attempt = @attempt_of(ending)
     name = @steps[ending.step].name
-    match attempt.failure {
-      none => entries.push(:succeeded(name, attempt.trace))
-      // An interrupted run stays unfinished. A shell gives a killed child's signal as 128 and more.
-      some(:killed(_) | :exited(129..=192) | :left_processes) => {}
-      some(_) => entries.push(:failed(name))
+
+    // An interrupted run gets no entry, and so stays unfinished.
+    if not ending.is_interrupted() {
+      entries.push(
+        if attempt.failure is none { :succeeded(name, attempt.trace) } else { :failed(name) }
+      )
     }
 
     @attempts[ending.step] = attempt
@@ -103,7 +104,7 @@ fn Builder.attempt_of(edit self, ending: Ending) -> Attempt {
     outputs: @outputs_of(step),
   }
 
-  var failure = ending.failure else output_failure(trace.outputs)
+  var failure = ending.failure() else output_failure(trace.outputs)
   for file in step.inputs { trace.inputs[file] = @content_read(id, file) }
 
   reported = @report(id).collect() catch e {

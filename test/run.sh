@@ -106,6 +106,20 @@ rm die
 build 0
 expect_text out 'a: its last run was interrupted'
 
+# The same, when the command fails while one of its processes is still at work.
+project deserter <<'END'
+{"steps": [
+  {"name": "a", "command": "echo a > a; [ ! -f die ] || { sleep 20 & exit 1; }", "outputs": ["a"]}
+]}
+END
+build 0
+mv a die
+build 1
+expect_text out 'failed  a: exit code 1'
+rm die
+build 0
+expect_text out 'a: its last run was interrupted'
+
 # The command exits with 0 when it's told to stop, and has a child of its own.
 for signal in TERM KILL; do
   project $signal <<'END'
