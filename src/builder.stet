@@ -87,8 +87,13 @@ fn Builder.facts(edit self, id: Size) -> Facts {
   var files = copy declared
   if facts.latest_trace() is some(trace) { files.extend(trace.reported) }
   for file in files {
-    if @maker_of(file) is some(maker) and not @stories[maker].is_current() {
-      need = Need { file, maker, is_declared: declared.has(file) }
+    is_declared = declared.has(file)
+
+    // A file that the step once reported may have become its own output, and that's no cycle.
+    if @maker_of(file) is some(maker)
+        and not @stories[maker].is_current()
+        and (is_declared or maker != id) {
+      need = Need { file, maker, is_declared }
       if @stories[maker].outcome is none { facts.pending.push(need) } else { facts.lost.push(need) }
     } else {
       facts.inputs[file] = @viewer.look(file).content

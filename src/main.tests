@@ -220,6 +220,18 @@ test "a step may report its own output, but not a folder" with scenarios {
   )
 }
 
+test "a reported file that becomes the step's own output isn't a cycle" with scenarios {
+  command = "say x; write scratch; include scratch; write a"
+  with_project([step("a", command, "", "a")], () => {
+    expect build(exit_code: 1)[0].starts_with("failed a: its files kept changing")
+    declare([step("a", command, "", "a scratch")])
+    expect build() == ["ran a: scratch may have changed during its last run"]
+    expect build() == ["skipped a: nothing changed"]
+    declare([step("a", command, "scratch", "a scratch")])
+    expect build(exit_code: 1) == ["blocked a: it needs scratch from a, which makes a cycle"]
+  })
+}
+
 test "an interrupted step runs again, even if it left the bytes of its last success"
     with scenarios {
   steps = [
