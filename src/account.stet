@@ -90,6 +90,7 @@ fn describe_obstacle(obstacle: Obstacle, stories: [Story]) -> Text {
     }
     :cycle(need) => "it needs {need.file} from {stories[need.maker].name}, which makes a cycle"
     :missing(file) => "input {file} is missing, and no step makes it"
+    :removed(need) => "input {need.file} has gone since {stories[need.maker].name} made it"
     :unreadable(file, why) => "input {file} can't be read: {why}"
   }
 }

@@ -4,7 +4,7 @@ import system { FileTime }
 import tasks
 import ./account { Story }
 import ./commands { Commands, Ending }
-import ./decision { Attempt, Cause, Facts, Failure, Need, Outcome, decide }
+import ./decision { Attempt, Cause, Facts, Failure, Need, Obstacle, Outcome, decide }
 import ./freshness { Content, Contents, Trace }
 import ./journal { Entry, Journal }
 import ./makers
@@ -125,11 +125,17 @@ fn Builder.take_turn(edit self, id: Size, facts: Facts) {
   match decide(@steps[id], facts) {
     :wait => @schedule.wait(id, Set.of(facts.pending.map(need => need.maker)))
     :run(cause) => @prepare(id, @explain(id, cause), facts)
+    :settle(:blocked(:missing(file))) => @settle(id, :blocked(@explain_absence(file)))
     :settle(outcome) => {
       if outcome is :up_to_date { @stories[id].remade_input = @remade_input(facts) }
       @settle(id, outcome)
     }
   }
+}
+
+fn Builder.explain_absence(edit self, file: Text) -> Obstacle {
+  maker = @maker_of(file) else return :missing(file)
+  :removed(Need { file, maker })
 }
 
 fn Builder.remade_input(edit self, facts: Facts) -> Text? {

@@ -42,6 +42,7 @@ pub type Obstacle =
   | lost(Need)
   | cycle(Need)
   | missing(file: Text)
+  | removed(Need)  // Its maker had made it.
   | unreadable(file: Text, why: Text)
 
 spec fn Facts.agree_with(self, step: Step, trace: Trace) -> Bool {

@@ -90,6 +90,14 @@ test "a failure or a cycle blocks only the steps that need it" with scenarios {
   })
 }
 
+test "an input that's removed after it was made isn't said to have no maker" with scenarios {
+  steps = [step("a", "write a", "", "a"), step("move", "read a; write b; remove a", "a", "b")]
+
+  with_project(steps, () => {
+    expect build(exit_code: 1)[1].starts_with("blocked move: input a has gone since a made it")
+  })
+}
+
 test "as many commands run at once as are allowed" with scenarios {
   jobs = each(1, 2, 3, 6)
   with_project(List.filled_by(6, n => step("s{n}", "sleep 10", "", "")), () => {

@@ -67,6 +67,7 @@ fn act(words: [Str], edit text: Text) {
     ["measure", file] => text += "{io.read(places.path(file)).size}"
     ["write", file] =>
       io.open_to_write(places.path(file), durable: false).add(replace(edit text, ""))
+    ["remove", file] => io.remove(places.path(file), durable: false)
     ["sleep", seconds] => if tasks.sleep(1s * (seconds.to_int() else panic("not a number")))
         is not :woke {
       fail Stopped {}
