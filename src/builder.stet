@@ -124,7 +124,7 @@ fn Builder.outputs_of(edit self, step: Step) -> Contents {
 fn Builder.take_turn(edit self, id: Size, facts: Facts) {
   match decide(@steps[id], facts) {
     :wait => @schedule.wait(id, Set.of(facts.pending.map(need => need.maker)))
-    :run(cause) => @prepare(id, @explain(id, cause), facts)
+    :run(cause) => @prepare(id, @early_read(id, facts) else cause, facts)
     :settle(:blocked(:missing(file))) => @settle(id, :blocked(@explain_absence(file)))
     :settle(outcome) => {
       if outcome is :up_to_date { @stories[id].remade_input = @remade_input(facts) }

@@ -52,6 +52,10 @@ pub spec fn Trace.has_same_outputs(self, now: Contents) -> Bool {
   }
 }
 
+pub fn Trace.has_read(self, name: Str, content: Content) -> Bool {
+  @inputs.get(name) is some(was) and was.matches(content)
+}
+
 // Compares only the contents that are in `now`, so a caller can leave out files that are yet to be
 // made.
 pub fn Trace.input_change(self, step: Step, now: Contents) -> Change? {

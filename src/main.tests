@@ -209,7 +209,9 @@ test "a dependency that has turned around isn't a cycle, but one each way is" wi
 
 test "a step may find any number of files that are yet to be made, one after another"
     with scenarios {
-  includes = List.filled_by(8, n => "include h{n};").join("")
+  // Like a compiler, it may first look for each one where it isn't, in a folder that's changing.
+  search = each("", "write a; report localN;")
+  includes = List.filled_by(8, n => "{search} include hN;".replace("N", "{n}")).join("")
   makers = List.filled_by(8, n => step("h{n}", "sleep {n + 1}; say {n}; write h{n}", "", "h{n}"))
   with_project(makers + [step("a", "{includes} write a", "", "a")], () => {
     _ = build("-j 9")

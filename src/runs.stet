@@ -23,11 +23,17 @@ fn Builder.has_run_since(self, maker: Size, reader: Size) -> Bool {
   not (making.last_round is some(last) and last <= reading.first_round)
 }
 
-// Names the step that's responsible, if the cause is an input that was made after it was read.
-fn Builder.explain(edit self, id: Size, cause: Cause) -> Cause {
-  :changed(:input(file) | :input_unsteady(file)) = cause else return cause
-  maker = @makers_on_route(file).first_where(maker => @has_run_since(maker, id)) else return cause
-  :read_too_early(file, @steps[maker].name)
+// Finds an input that was made after the step's latest run had read it. That's the cause to give
+// even if other inputs changed too, since it decides whether the run counts as a try.
+fn Builder.early_read(edit self, id: Size, facts: Facts) -> Cause? {
+  attempt = try facts.attempt
+  for file, content in facts.inputs {
+    if attempt.trace.has_read(file, content) { continue }
+    maker = @makers_on_route(file).first_where(maker => @has_run_since(maker, id)) else continue
+    return :read_too_early(file, @steps[maker].name)
+  }
+
+  none
 }
 
 fn Builder.prepare(edit self, id: Size, cause: Cause, facts: Facts) {
