@@ -33,6 +33,7 @@ pub type Builder {
   runs: Map<Size, Run> = Map(),  // each step's latest
   attempts: Map<Size, Attempt> = Map(),
 }
+  claim @stories.size == @steps.size
 
 fn state_file(name: Str) -> Path { places.path("{state_folder}/{name}") }
 
@@ -122,6 +123,18 @@ fn Builder.outputs_of(edit self, step: Step) -> Contents {
 }
 
 fn Builder.take_turn(edit self, id: Size, facts: Facts) {
+  // What's decided is done. A step that has to run is started, or else fails for a stated reason.
+  claim if succeeds {
+    match decide(old @steps[id], facts) {
+      :wait => @stories[id].outcome == old @stories[id].outcome and @starting == old @starting
+      :run(_) =>
+        @starting.has(id) or @stories[id].outcome is some(:failed(:keeps_changing(_) | :not_run(_)))
+      :settle(:blocked(:missing(_))) =>
+        @stories[id].outcome is some(:blocked(_)) and @starting == old @starting
+      :settle(outcome) => @stories[id].outcome == outcome and @starting == old @starting
+    }
+  }
+
   match decide(@steps[id], facts) {
     :wait => @schedule.wait(id, Set.of(facts.pending.map(need => need.maker)))
     :run(cause) => @prepare(id, @early_read(id, facts) else cause, facts)

@@ -56,14 +56,52 @@ spec fn Facts.show_no_change(self, step: Step) -> Bool {
     and @agree_with(step, trace)
 }
 
+// Each declared input is there to be read, and the step waits for nothing that may yet be made.
+spec fn Facts.allow_a_run(self, step: Step) -> Bool {
+  @lost.all(need => not need.is_declared)
+    and @pending.all(need => @is_deadlocked and not need.is_declared)
+    and (every file in step.inputs { @inputs.get(file) is not some(:absent | :unreadable(_)) })
+}
+
+spec fn Facts.lack_nothing(self, step: Step) -> Bool {
+  @allow_a_run(step) and @pending.is_empty() and @lost.is_empty()
+}
+
 pub fn decide(step: Step, facts: Facts) -> Decision {
-  // An unchanged step never reruns, and no other step is skipped.
+  // An unchanged step never reruns. It's skipped once its inputs are there, and no other step is.
   claim if facts.show_no_change(step) { result is not :run(_) }
+  claim if facts.show_no_change(step) and facts.lack_nothing(step) {
+    result is :settle(:up_to_date)
+  }
+
   claim if result is :settle(:up_to_date) { facts.show_no_change(step) }
 
   // An interrupted step's output never counts as current.
   claim if facts.past.is_unfinished and not step.outputs.is_empty() {
     result is not :settle(:up_to_date)
+  }
+
+  // A step that's new, changed or interrupted runs once its inputs are there.
+  claim if facts.attempt is none and not facts.show_no_change(step) and facts.lack_nothing(step) {
+    result is :run(_)
+  }
+
+  // A step that read a stale file runs again, even if that run failed.
+  claim if facts.latest_trace() is some(trace)
+      and not trace.has_same_inputs(step, facts.inputs)
+      and facts.allow_a_run(step) {
+    result is :run(_)
+  }
+
+  // A run that read no stale file stands, whether it failed or succeeded.
+  claim if facts.attempt is some(attempt)
+      and attempt.trace.has_same_inputs(step, facts.inputs)
+      and facts.lack_nothing(step) {
+    if attempt.failure is not none {
+      result is :settle(:failed(_))
+    } else if attempt.trace.has_same_outputs(facts.outputs) and not facts.past.is_unfinished {
+      result is :settle(:built)
+    }
   }
 
   // A run that failed, or that read a stale file, is never accepted.
@@ -115,6 +153,12 @@ fn unusable_input(step: Step, inputs: Contents) -> Obstacle? {
 }
 
 pub fn Facts.latest_trace(self) -> read Trace? {
+  claim if @attempt is some(attempt) {
+    result is some(trace) and identical(trace, attempt.trace)
+  } else {
+    identical(result, @past.last_success)
+  }
+
   if @attempt is some(attempt) { return attempt.trace }
   if @past.last_success is some(trace) { return trace }
   none
