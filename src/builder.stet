@@ -5,7 +5,7 @@ import tasks
 import ./account { Story }
 import ./commands { Commands, Ending }
 import ./decision { Attempt, Cause, Facts, Failure, Need, Obstacle, Outcome, decide }
-import ./freshness { Content, Contents, Trace }
+import ./freshness { Content, Contents, Trace, is_same }
 import ./journal { Entry, Journal }
 import ./makers
 import ./places
@@ -105,6 +105,12 @@ fn Builder.facts(edit self, id: Size) -> Facts {
   facts
 }
 
+// Whether the name was last seen to lead to one of `maker`'s outputs, or through one.
+spec fn Builder.is_on_route(self, maker: Int, file: Str) -> Bool {
+  @viewer.routes.get(file) is some(route)
+    and route.any(place => @makers.get(place) is some(found) and found == maker)
+}
+
 fn Builder.makers_on_route(edit self, file: Str) -> List<Size> {
   @viewer.route(file).filter_map(place => @makers.get(place))
 }
@@ -127,8 +133,10 @@ fn Builder.take_turn(edit self, id: Size, facts: Facts) {
   claim if succeeds {
     match decide(old @steps[id], facts) {
       :wait => @stories[id].outcome == old @stories[id].outcome and @starting == old @starting
-      :run(_) =>
-        @starting.has(id) or @stories[id].outcome is some(:failed(:keeps_changing(_) | :not_run(_)))
+      :run(cause) => (@starting.has(id)
+          and @stories[id].runs.last() is some(given)
+          and (given == cause or given is :read_too_early(_, _)))
+        or @stories[id].outcome is some(:failed(:keeps_changing(_) | :not_run(_)))
       :settle(:blocked(:missing(_))) =>
         @stories[id].outcome is some(:blocked(_)) and @starting == old @starting
       :settle(outcome) => @stories[id].outcome == outcome and @starting == old @starting
@@ -147,11 +155,24 @@ fn Builder.take_turn(edit self, id: Size, facts: Facts) {
 }
 
 fn Builder.explain_absence(edit self, file: Text) -> Obstacle {
+  claim match result {
+    :missing(named) => named == file and (every maker: Size { not @is_on_route(maker, file) })
+    :removed(need) => need.file == file and @is_on_route(need.maker, file)
+    else => false
+  }
+
   maker = @maker_of(file) else return :missing(file)
   :removed(Need { file, maker })
 }
 
 fn Builder.remade_input(edit self, facts: Facts) -> Text? {
+  claim if result is some(file) {
+    facts.inputs.has(file)
+      and (any maker, story in @stories {
+        @is_on_route(maker, file) and story.outcome is some(:built)
+      })
+  }
+
   for file, _ in facts.inputs {
     if @maker_of(file) is some(maker) and @stories[maker].outcome is some(:built) { return file }
   }

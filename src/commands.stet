@@ -92,6 +92,9 @@ pub fn Commands.stop_all(edit self) {
 
 pub fn Ending.failure(self) -> Failure? {
   claim (result is none) == (@ended.status is :exited(0) and @ended.complete)
+  claim if result is some(:exited(code)) { @ended.status == :exited(code) }
+  claim if result is some(:killed(signal)) { @ended.status == :killed(signal) }
+  claim if result is some(:left_processes) { not @ended.complete }
 
   match @ended.status {
     :exited(0) => if @ended.complete { none } else { :left_processes }

@@ -67,6 +67,27 @@ spec fn Facts.lack_nothing(self, step: Step) -> Bool {
   @allow_a_run(step) and @pending.is_empty() and @lost.is_empty()
 }
 
+spec fn Facts.show_cause(self, step: Step, cause: Cause) -> Bool {
+  match cause {
+    :never_succeeded => @attempt is none and @past.last_success is none
+    :interrupted => @past.is_unfinished
+    :changed(change) => @latest_trace() is some(trace)
+      and (trace.shows_input_change(change, step, @inputs)
+        or trace.shows_output_change(change, @outputs))
+    :read_too_early(_, _) => false  // Only the builder knows when each command ran.
+  }
+}
+
+spec fn Facts.show_obstacle(self, step: Step, obstacle: Obstacle) -> Bool {
+  match obstacle {
+    :lost(need) => @lost.has(need)
+    :missing(file) => step.declares(file) and @inputs.get(file) is some(:absent)
+    :unreadable(file, why) =>
+      step.declares(file) and @inputs.get(file) is some(:unreadable(found)) and found == why
+    :cycle(_) | :removed(_) => false  // Only the builder knows about the other steps.
+  }
+}
+
 pub fn decide(step: Step, facts: Facts) -> Decision {
   // An unchanged step never reruns. It's skipped once its inputs are there, and no other step is.
   claim if facts.show_no_change(step) { result is not :run(_) }
@@ -123,7 +144,15 @@ pub fn decide(step: Step, facts: Facts) -> Decision {
 
   // A step is only held up by something that it needs.
   claim if result is :wait { not facts.pending.is_empty() }
-  claim if result is :settle(:blocked(:lost(need))) { facts.lost.has(need) }
+
+  // Every reason is true.
+  claim if result is :run(cause) { facts.show_cause(step, cause) }
+  claim if result is :settle(:blocked(obstacle)) { facts.show_obstacle(step, obstacle) }
+  claim if result is :settle(:failed(failure)) {
+    facts.attempt is some(attempt)
+      and attempt.failure == failure
+      and attempt.trace.has_same_inputs(step, facts.inputs)
+  }
 
   if facts.lost.first_where(need => need.is_declared) is some(need) {
     return :settle(:blocked(:lost(need)))

@@ -40,9 +40,7 @@ pub spec fn is_same(was: Content?, now: Content) -> Bool {
 pub spec fn Trace.has_same_inputs(self, step: Step, now: Contents) -> Bool {
   @command == step.command
     and (every name in step.inputs { @inputs.has(name) })
-    and (every name, _ in @inputs {
-      step.inputs.any(input => input == name) or @reported.has(name)
-    })
+    and (every name, _ in @inputs { step.declares(name) or @reported.has(name) })
     and (every name, content in now { is_same(@inputs.get(name), content) })
 }
 
@@ -52,7 +50,35 @@ pub spec fn Trace.has_same_outputs(self, now: Contents) -> Bool {
   }
 }
 
+// Whether `change` is true of the step's command or inputs.
+pub spec fn Trace.shows_input_change(self, change: Change, step: Step, now: Contents) -> Bool {
+  match change {
+    :command => @command != step.command
+    :input(name) => @inputs.get(name) is some(was)
+      and was is not :unsteady
+      and now.get(name) is some(content)
+      and not is_same(was, content)
+    :input_unsteady(name) => @inputs.get(name) is some(:unsteady) and now.has(name)
+    :input_added(name) => not @inputs.has(name) and (step.declares(name) or now.has(name))
+    :input_dropped(name) =>
+      @inputs.has(name) and not step.declares(name) and not @reported.has(name)
+    :output(_) | :output_missing(_) => false
+  }
+}
+
+pub spec fn Trace.shows_output_change(self, change: Change, now: Contents) -> Bool {
+  match change {
+    :output(name) => now.get(name) is some(content)
+      and content is not :absent
+      and not is_same(@outputs.get(name), content)
+    :output_missing(name) => now.get(name) is some(:absent)
+    else => false
+  }
+}
+
 pub fn Trace.has_read(self, name: Str, content: Content) -> Bool {
+  claim result == is_same(@inputs.get(name), content)
+
   @inputs.get(name) is some(was) and was.matches(content)
 }
 
@@ -60,6 +86,7 @@ pub fn Trace.has_read(self, name: Str, content: Content) -> Bool {
 // made.
 pub fn Trace.input_change(self, step: Step, now: Contents) -> Change? {
   claim (result is none) == @has_same_inputs(step, now)
+  claim if result is some(change) { @shows_input_change(change, step, now) }
 
   if @command != step.command { return :command }
   var declared = Set<Text>()
@@ -84,6 +111,7 @@ pub fn Trace.input_change(self, step: Step, now: Contents) -> Change? {
 
 pub fn Trace.output_change(self, now: Contents) -> Change? {
   claim (result is none) == @has_same_outputs(now)
+  claim if result is some(change) { @shows_output_change(change, now) }
 
   for name, content in now {
     if content is :absent { return :output_missing(name) }

@@ -16,6 +16,8 @@ pub data Step is Json {
   outputs: List<OutputName> = [],
 }
 
+pub spec fn Step.declares(self, file: Str) -> Bool { @inputs.any(input => input == file) }
+
 data BuildFile is Json { steps: List<Step> }
 
 pub data RepeatedName { name: Text }

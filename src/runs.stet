@@ -26,6 +26,16 @@ fn Builder.has_run_since(self, maker: Size, reader: Size) -> Bool {
 // Finds an input that was made after the step's latest run had read it. That's the cause to give
 // even if other inputs changed too, since it decides whether the run counts as a try.
 fn Builder.early_read(edit self, id: Size, facts: Facts) -> Cause? {
+  claim if result is some(cause) {
+    cause is :read_too_early(file, name)
+      and facts.attempt is some(attempt)
+      and facts.inputs.get(file) is some(content)
+      and not is_same(attempt.trace.inputs.get(file), content)
+      and (any maker, step in @steps {
+        step.name == name and @is_on_route(maker, file) and @has_run_since(maker, id)
+      })
+  }
+
   attempt = try facts.attempt
   for file, content in facts.inputs {
     if attempt.trace.has_read(file, content) { continue }
@@ -37,6 +47,12 @@ fn Builder.early_read(edit self, id: Size, facts: Facts) -> Cause? {
 }
 
 fn Builder.prepare(edit self, id: Size, cause: Cause, facts: Facts) {
+  // The step is only given up on after four runs that didn't follow an early read.
+  claim if @stories.get(id)?.outcome is some(:failed(:keeps_changing(_)))
+      and (old @stories)[id].outcome is none {
+    (old @stories)[id].runs.count(each => each is not :read_too_early(_, _)) >= 4
+  }
+
   tries = (@stories[id].runs + [cause]).count(each => each is not :read_too_early(_, _))
   if tries > max_tries { return @settle(id, :failed(:keeps_changing(cause))) }
 
@@ -149,6 +165,13 @@ fn Builder.content_read(edit self, id: Size, file: Str) -> Content {
 }
 
 fn output_failure(outputs: Contents) -> Failure? {
+  claim match result {
+    none => every _, content in outputs { content is not :absent | :unreadable(_) }
+    some(:output_not_made(file)) => outputs.get(file) is some(:absent)
+    some(:unreadable(file, why)) => outputs.get(file) is some(:unreadable(found)) and found == why
+    some(_) => false
+  }
+
   for file, content in outputs {
     match content {
       :absent => return :output_not_made(file)

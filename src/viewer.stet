@@ -23,7 +23,7 @@ pub type Viewer {
   // The key has the time of the file's last change of any kind, which no program can put back.
   digests: Map<(Version, FileTime), Text> = Map(),
   looks: Map<Text, Look> = Map(),
-  routes: Map<Text, List<Text>> = Map(),
+  pub readonly routes: Map<Text, List<Text>> = Map(),
 }
 
 pub fn Viewer.new(clock_file: Path) -> Viewer { Viewer { root: io.real_path("."), clock_file } }
