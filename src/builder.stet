@@ -14,7 +14,7 @@ import ./reports { Report }
 import ./schedule { Jobs, Schedule }
 import ./viewer { Look, Viewer }
 
-part runs
+part facts, runs
 
 pub const state_folder = ".rebuild"
 
@@ -80,55 +80,9 @@ fn Builder.settle_all(edit self) {
   }
 }
 
-fn Builder.facts(edit self, id: Size) -> Facts {
-  if not tasks.yield_now() { fail Interrupted {} }
-  step = @steps[id]
-  var facts = Facts { past: @journal.past(step.name), attempt: @attempts.get(id) }
-  declared = Set.of(step.inputs.map(file => Text(file)))
-  var files = copy declared
-  if facts.latest_trace() is some(trace) { files.extend(trace.reported) }
-  for file in files {
-    is_declared = declared.has(file)
-
-    // A file that the step once reported may have become its own output, and that's no cycle.
-    if @maker_of(file) is some(maker)
-        and not @stories[maker].is_current()
-        and (is_declared or maker != id) {
-      need = Need { file, maker, is_declared }
-      if @stories[maker].outcome is none { facts.pending.push(need) } else { facts.lost.push(need) }
-    } else {
-      facts.inputs[file] = @viewer.look(file).content
-    }
-  }
-
-  facts.outputs = @outputs_of(step)
-  facts
-}
-
-// Whether the name was last seen to lead to one of `maker`'s outputs, or through one.
-spec fn Builder.is_on_route(self, maker: Int, file: Str) -> Bool {
-  @viewer.routes.get(file) is some(route)
-    and route.any(place => @makers.get(place) is some(found) and found == maker)
-}
-
-fn Builder.makers_on_route(edit self, file: Str) -> List<Size> {
-  @viewer.route(file).filter_map(place => @makers.get(place))
-}
-
-// A name may lead through links that steps make. Where it leads after one that isn't current is
-// anyone's guess, so that link's maker is the answer for now.
-fn Builder.maker_of(edit self, file: Str) -> Size? {
-  found = @makers_on_route(file)
-  found.first_where(maker => not @stories[maker].is_current()) else found.last()
-}
-
-fn Builder.outputs_of(edit self, step: Step) -> Contents {
-  var outputs = Contents()
-  for file in step.outputs { outputs[file] = @viewer.look(file).content }
-  outputs
-}
-
 fn Builder.take_turn(edit self, id: Size, facts: Facts) {
+  proved require id < @steps.size and facts.cover(@steps[id])
+
   // What's decided is done. A step that has to run is started, or else fails for a stated reason.
   claim if succeeds {
     match decide(old @steps[id], facts) {

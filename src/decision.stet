@@ -45,6 +45,32 @@ pub type Obstacle =
   | removed(Need)  // Its maker had made it.
   | unreadable(file: Text, why: Text)
 
+// Whether the step declares the file, or reported it in its latest trace.
+pub spec fn Facts.is_input(self, step: Step, file: Str) -> Bool {
+  step.declares(file)
+    or (@latest_trace() is some(trace) and trace.reported.any(name => name == file))
+}
+
+pub spec fn Facts.account_for(self, file: Str) -> Bool {
+  @inputs.has(file)
+    or @pending.any(need => need.file == file)
+    or @lost.any(need => need.file == file)
+}
+
+// The facts leave out none of the step's files, and have no others.
+pub spec fn Facts.cover(self, step: Step) -> Bool {
+  (every file in step.inputs { @account_for(file) })
+    and (if @latest_trace() is some(trace) {
+      every file in trace.reported { @account_for(file) }
+    })
+    and (every file in step.outputs { @outputs.has(file) })
+    and (every file, _ in @inputs { @is_input(step, file) })
+    and (every need in @pending + @lost {
+      @is_input(step, need.file) and need.is_declared == step.declares(need.file)
+    })
+    and (every file, _ in @outputs { step.outputs.any(output => output == file) })
+}
+
 spec fn Facts.agree_with(self, step: Step, trace: Trace) -> Bool {
   trace.has_same_inputs(step, @inputs) and trace.has_same_outputs(@outputs)
 }
@@ -88,7 +114,25 @@ spec fn Facts.show_obstacle(self, step: Step, obstacle: Obstacle) -> Bool {
   }
 }
 
+spec fn is_unchanged(file: Str, before: Contents, now: Contents) -> Bool {
+  now.get(file) is some(content) and content is :bytes(_) | :absent and before.get(file) == content
+}
+
 pub fn decide(step: Step, facts: Facts) -> Decision {
+  proved require facts.cover(step)
+
+  // Nothing stale passes for current: each of the step's files is just as its trace has it.
+  claim if result is :settle(:built | :up_to_date) {
+    facts.latest_trace() is some(trace)
+      and trace.command == step.command
+      and (every file in step.inputs { is_unchanged(file, trace.inputs, facts.inputs) })
+      and (every file in trace.reported { is_unchanged(file, trace.inputs, facts.inputs) })
+      and (every file in step.outputs {
+        is_unchanged(file, trace.outputs, facts.outputs)
+          and facts.outputs.get(file) is some(:bytes(_))
+      })
+  }
+
   // An unchanged step never reruns. It's skipped once its inputs are there, and no other step is.
   claim if facts.show_no_change(step) { result is not :run(_) }
   claim if facts.show_no_change(step) and facts.lack_nothing(step) {
@@ -191,6 +235,28 @@ pub fn Facts.latest_trace(self) -> read Trace? {
   if @attempt is some(attempt) { return attempt.trace }
   if @past.last_success is some(trace) { return trace }
   none
+}
+
+// Returns each file that the step is known to read, and whether it's declared.
+pub fn Facts.input_files(self, step: Step) -> Map<Text, Bool> {
+  claim every file in step.inputs { result.has(file) }
+  claim if @latest_trace() is some(trace) {
+    every file in trace.reported { result.has(file) }
+  }
+
+  claim every file, is_declared in result {
+    @is_input(step, file) and is_declared == step.declares(file)
+  }
+
+  var files = Map<Text, Bool>()
+  for file in step.inputs { files[file] = true }
+  if @latest_trace() is some(trace) {
+    for file in trace.reported {
+      if not files.has(file) { files[file] = false }
+    }
+  }
+
+  files
 }
 
 fn Facts.input_cause(self, step: Step) -> Cause? {

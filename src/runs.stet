@@ -123,7 +123,7 @@ fn Builder.attempt_of(edit self, ending: Ending) -> Attempt {
     command: step.command,
     inputs: Map(),
     reported: [],
-    outputs: @outputs_of(step),
+    outputs: @viewer.contents(step.outputs),
   }
 
   var failure = ending.failure() else output_failure(trace.outputs)

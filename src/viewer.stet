@@ -6,8 +6,9 @@ import io
 import sha256 { Sha256 }
 import system { FileTime }
 import tasks
-import ./freshness { Content }
+import ./freshness { Content, Contents }
 import ./places
+import ./plan { OutputName }
 
 const max_tick_ms = 5000  // The slowest disks tick every 2 s.
 
@@ -34,13 +35,28 @@ pub fn Viewer.refresh(edit self) {
   @routes = Map()
 }
 
+pub spec fn Viewer.remembers(self, earlier: Viewer) -> Bool {
+  (every name, look in earlier.looks { @looks.get(name) == look })
+    and (every name, route in earlier.routes { @routes.get(name) == route })
+}
+
 pub fn Viewer.route(edit self, name: Str) -> List<Text> {
+  claim @routes.get(name) == result and @remembers(old self)
+
   if not @routes.has(name) { @routes[name] = places.route(@root, name) }
   @routes[name]
 }
 
+// Whether that's what the file held when it was looked at, since the last refresh.
+pub spec fn Viewer.has_seen(self, name: Str, content: Content) -> Bool {
+  @looks.get(name) is some(look) and look.content == content
+}
+
 // Fails only if the task is canceled.
 pub fn Viewer.look(edit self, name: Str) -> Look {
+  claim if succeeds { @has_seen(name, result.content) }
+  claim @remembers(old self)
+
   if @looks.get(name) is some(known) { return known }
   look = @read(places.path(name)) catch e {
     match e.reason {
@@ -53,6 +69,20 @@ pub fn Viewer.look(edit self, name: Str) -> Look {
 
   @looks[name] = look
   look
+}
+
+pub fn Viewer.contents(edit self, outputs: [OutputName]) -> Contents {
+  claim @remembers(old self)
+  claim if succeeds {
+    (every name in outputs { result.has(name) })
+      and (every name, content in result {
+        outputs.any(output => output == name) and @has_seen(name, content)
+      })
+  }
+
+  var contents = Contents()
+  for name in outputs { contents[name] = @look(name).content }
+  contents
 }
 
 fn stamp_of(file: io.File) -> (Version, FileTime) {

@@ -1,0 +1,106 @@
+// Gathers the facts for a step's turn.
+part of builder
+
+// Whether the name was last seen to lead to one of `maker`'s outputs, or through one.
+spec fn Builder.is_on_route(self, maker: Int, file: Str) -> Bool {
+  @viewer.routes.get(file) is some(route)
+    and route.any(place => @makers.get(place) is some(found) and found == maker)
+}
+
+// Each step that makes the file is current, or else the step `id` makes it and only reported it.
+spec fn Builder.may_look_at(self, id: Int, file: Str, is_declared: Bool) -> Bool {
+  @viewer.routes.get(file) is some(route)
+    and (route.all(place => {
+      @makers.get(place) is none
+        or (@makers.get(place) is some(maker)
+          and @stories.get(maker)?.outcome is some(:built | :up_to_date))
+    }) or (not is_declared and @is_on_route(id, file)))
+}
+
+spec fn Builder.is_pending(self, need: Need) -> Bool {
+  @is_on_route(need.maker, need.file)
+    and @stories.get(need.maker) is some(story)
+    and story.outcome is none
+}
+
+spec fn Builder.is_lost(self, need: Need) -> Bool {
+  @is_on_route(need.maker, need.file)
+    and @stories.get(need.maker)?.outcome is some(:failed(_) | :blocked(_))
+}
+
+fn Builder.facts(edit self, id: Size) -> Facts {
+  claim if succeeds { id < @steps.size and result.cover(@steps[id]) }
+
+  // The history is this step's own, and each content is what the viewer saw.
+  claim if succeeds {
+    identical(result.past, @journal.past(@steps[id].name))
+      and identical(result.attempt, @attempts.get(id))
+      and (every file, content in result.inputs { @viewer.has_seen(file, content) })
+      and (every file, content in result.outputs { @viewer.has_seen(file, content) })
+  }
+
+  // Each input is filed by what has become of its maker.
+  claim if succeeds {
+    (every file, _ in result.inputs { @may_look_at(id, file, @steps[id].declares(file)) })
+      and (every need in result.pending { @is_pending(need) })
+      and (every need in result.lost { @is_lost(need) })
+  }
+
+  if not tasks.yield_now() { fail Interrupted {} }
+  step = @steps[id]
+  var facts = Facts { past: @journal.past(step.name), attempt: @attempts.get(id) }
+  files = facts.input_files(step)
+  for file, is_declared in files {
+    invariant identical(facts.past, @journal.past(step.name))
+      and identical(facts.attempt, @attempts.get(id))
+    invariant every name, _ in files { _rest.has(name) or facts.account_for(name) }
+    invariant every name, _ in facts.inputs { files.has(name) }
+    invariant every need in facts.pending { files.get(need.file) == need.is_declared }
+    invariant every need in facts.lost { files.get(need.file) == need.is_declared }
+    invariant every name, content in facts.inputs { @viewer.has_seen(name, content) }
+    invariant every name, _ in facts.inputs { @may_look_at(id, name, step.declares(name)) }
+    invariant every need in facts.pending { @is_pending(need) }
+    invariant every need in facts.lost { @is_lost(need) }
+
+    if @need_for(id, file, is_declared) is some(need) {
+      if @stories[need.maker].outcome is none {
+        facts.pending.push(need)
+      } else {
+        facts.lost.push(need)
+      }
+    } else {
+      facts.inputs[file] = @viewer.look(file).content
+    }
+  }
+
+  facts.outputs = @viewer.contents(step.outputs)
+  facts
+}
+
+// Returns none if the step `id` doesn't depend on another for this file any longer.
+fn Builder.need_for(edit self, id: Size, file: Text, is_declared: Bool) -> Need? {
+  claim identical(self, Builder { ..old self, viewer: @viewer }) and @viewer.remembers(old @viewer)
+  claim if result is some(need) {
+    need.file == file and need.is_declared == is_declared and (@is_pending(need) or @is_lost(need))
+  } else {
+    @may_look_at(id, file, is_declared)
+  }
+
+  maker = try @maker_of(file)
+  if @stories[maker].is_current() { return none }
+
+  // A file that the step once reported may have become its own output, and that's no cycle.
+  if maker == id and not is_declared { return none }
+  Need { file, maker, is_declared }
+}
+
+fn Builder.makers_on_route(edit self, file: Str) -> List<Size> {
+  @viewer.route(file).filter_map(place => @makers.get(place))
+}
+
+// A name may lead through links that steps make. Where it leads after one that isn't current is
+// anyone's guess, so that link's maker is the answer for now.
+fn Builder.maker_of(edit self, file: Str) -> Size? {
+  found = @makers_on_route(file)
+  found.first_where(maker => not @stories[maker].is_current()) else found.last()
+}
