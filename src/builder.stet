@@ -56,6 +56,10 @@ pub fn Builder.new(build_file: Str, take steps: List<Step>, jobs: Jobs) -> Build
 
 // Settles every step. If it fails instead, no command is left running.
 pub fn Builder.build(edit self) {
+  // So the claims in runs.stet cover every start and every entry.
+  claim never uses Commands.start except [Builder.start_commands]
+  claim never uses Journal.add except [Builder.start_commands, Builder.record]
+
   @settle_all() catch e {
     @commands.stop_all()
     fail e

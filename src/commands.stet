@@ -108,8 +108,20 @@ pub fn Ending.failure(self) -> Failure? {
   }
 }
 
+// All of the command's processes ended by themselves, or none began.
+pub spec fn Ending.is_natural(self) -> Bool {
+  match @ended.status {
+    :exited(code) => @ended.complete and (code <= 128 or code > 192)
+    :not_runnable => true
+    :failed(cause) => cause is not :busy | :canceled | :other
+    else => false
+  }
+}
+
 // Whether some part of the command may have been stopped before it was done.
 pub fn Ending.is_interrupted(self) -> Bool {
+  claim result == not @is_natural()
+
   match @ended.status {
     // A shell gives a killed child's signal as 128 and more.
     :exited(code) => code is 129..=192 or not @ended.complete

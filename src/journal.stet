@@ -10,7 +10,7 @@ Entry is Json { is_saved = true }
 // `is_unfinished` means that the step's latest run began, and wasn't seen to end by itself.
 pub data Past { last_success: Trace? = none, is_unfinished: Bool = false }
 
-fn Entry.step(self) -> Str {
+pub fn Entry.step(self) -> Str {
   match self {
     :started(step) | :failed(step) | :succeeded(step, _) => step
   }
@@ -59,6 +59,23 @@ pub fn Journal.past(self, step: Str) -> Past { @steps.get(step) else Past {} }
 
 // The entries are on the disk when this returns.
 pub fn Journal.add(edit self, entries: [Entry]) {
+  claim if succeeds { io.append_lines returned _ }
+
+  // A step's mark is only cleared by an entry for its end, and is if no entry starts it again.
+  claim every step: Text {
+    if (old self).past(step).is_unfinished and not @past(step).is_unfinished {
+      entries.any(entry => entry.step() == step and entry is not :started(_))
+    }
+  }
+
+  claim if succeeds and entries.all(entry => entry is not :started(_)) {
+    every entry in entries { not @past(entry.step()).is_unfinished }
+  }
+
+  claim if succeeds and entries.all(entry => entry is :started(_)) {
+    every entry in entries { @past(entry.step()).is_unfinished }
+  }
+
   io.append_lines(@file, entries.map(entry => entry.line()).join(""))
   for entry in entries { @apply(entry) }
 }

@@ -78,6 +78,20 @@ fn clear_outputs(step: Step) {
 }
 
 fn Builder.start_commands(edit self) {
+  // A run is marked as unfinished on the disk before its command can write anything.
+  claim before Commands.start(_, _, step, _) {
+    any Journal.add(_, entries) returned _ {
+      entries.any(entry => entry is :started(name) and name == step.name)
+    }
+  }
+
+  claim before Journal.add(_, entries) { entries.all(entry => entry is :started(_)) }
+
+  // Each step that's due is started.
+  claim if succeeds {
+    every id in old @starting { Commands.start(id: id) called }
+  }
+
   starting = replace(edit @starting, [])
   if starting.is_empty() { return }
 
@@ -90,14 +104,52 @@ fn Builder.start_commands(edit self) {
   }
 }
 
+spec fn Builder.name_of(self, ending: Ending) -> Text? { @steps.get(ending.step)?.name }
+
 fn Builder.record(edit self, endings: [Ending]) {
+  // A step's mark is only cleared if its command ended by itself, and then it always is.
+  claim every name: Text {
+    if (old @journal).past(name).is_unfinished and not @journal.past(name).is_unfinished {
+      endings.any(ending => @name_of(ending) == name and ending.is_natural())
+    }
+  }
+
+  claim if succeeds {
+    every ending in endings {
+      if ending.is_natural() {
+        @name_of(ending) is some(name) and not @journal.past(name).is_unfinished
+      }
+    }
+  }
+
+  // Only a command that exits with 0 is recorded as a success.
+  claim before Journal.add(_, entries) {
+    every entry in entries {
+      if entry is :succeeded(name, _) {
+        endings.any(
+          ending => (old self).name_of(ending) == name and ending.ended.status is :exited(0)
+        )
+      }
+    }
+  }
+
   // The signal may have reached the commands too, and one that handles it may exit with 0.
   if tasks.is_canceled() { fail Interrupted {} }
 
   @viewer.refresh()
   @round += 1
   var entries = List<Entry>()
-  for ending in endings {
+  for at, ending in endings {
+    invariant identical(@journal, old @journal) and identical(@steps, old @steps)
+    invariant every entry in entries {
+      entry is not :started(_)
+        and endings.any(other => @name_of(other) == entry.step() and other.is_natural())
+    }
+
+    invariant every other in endings[..at] {
+      if other.is_natural() { entries.any(entry => @name_of(other) == entry.step()) }
+    }
+
     attempt = @attempt_of(ending)
     name = @steps[ending.step].name
 
@@ -117,6 +169,11 @@ fn Builder.record(edit self, endings: [Ending]) {
 }
 
 fn Builder.attempt_of(edit self, ending: Ending) -> Attempt {
+  claim identical(self, Builder { ..old self, viewer: @viewer })
+  claim if succeeds and result.failure is none {
+    ending.ended.status is :exited(0) and ending.ended.complete
+  }
+
   id = ending.step
   step = @steps[id]
   var trace = Trace {
