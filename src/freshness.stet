@@ -50,6 +50,10 @@ pub spec fn Trace.has_same_outputs(self, now: Contents) -> Bool {
   }
 }
 
+pub spec fn Trace.has_reported(self, name: Text) -> Bool {
+  @reported.has(name) and @inputs.has(name)
+}
+
 // Whether `change` is true of the step's command or inputs.
 pub spec fn Trace.shows_input_change(self, change: Change, step: Step, now: Contents) -> Bool {
   match change {

@@ -168,8 +168,39 @@ fn Builder.record(edit self, endings: [Ending]) {
   @journal.add(entries)
 }
 
+// The file has this content now, no step has been making it since the run of `id` began, and if it
+// was a known input, it looks just as it did before that run.
+spec fn Builder.held_still(self, id: Size, file: Str, content: Content) -> Bool {
+  @viewer.has_seen(file, content)
+    and @viewer.routes.get(file) is some(route)
+    and route.all(place => not (@makers.get(place) is some(maker) and @has_run_since(maker, id)))
+    and @runs.get(id) is some(run)
+    and (if run.before.get(file) is some(before) { @viewer.looks.get(file) == before })
+}
+
 fn Builder.attempt_of(edit self, ending: Ending) -> Attempt {
   claim identical(self, Builder { ..old self, viewer: @viewer })
+
+  // The trace has the command and every declared file, and no content that may not have been read.
+  claim if succeeds {
+    @steps.get(ending.step) is some(step)
+      and result.trace.command == step.command
+      and (every file in step.inputs { result.trace.inputs.has(file) })
+      and (every file in step.outputs { result.trace.outputs.has(file) })
+      and (every file, content in result.trace.inputs {
+        content is :unsteady or @held_still(ending.step, file, content)
+      })
+  }
+
+  // A success's trace has every reported file too, apart from the step's own outputs.
+  claim if succeeds and result.failure is none {
+    any Report.collect(_) returned reported {
+      every file in reported {
+        result.trace.has_reported(file) or @is_on_route(ending.step, file)
+      }
+    }
+  }
+
   claim if succeeds and result.failure is none {
     ending.ended.status is :exited(0) and ending.ended.complete
   }
@@ -177,21 +208,37 @@ fn Builder.attempt_of(edit self, ending: Ending) -> Attempt {
   id = ending.step
   step = @steps[id]
   var trace = Trace {
-    command: step.command,
+    command: @steps[id].command,
     inputs: Map(),
     reported: [],
     outputs: @viewer.contents(step.outputs),
   }
 
   var failure = ending.failure() else output_failure(trace.outputs)
-  for file in step.inputs { trace.inputs[file] = @content_read(id, file) }
+  for at, file in step.inputs {
+    invariant every done in step.inputs[..at] { trace.inputs.has(done) }
+    invariant every name, content in trace.inputs {
+      content is :unsteady or @held_still(id, name, content)
+    }
+
+    trace.inputs[file] = @content_read(id, file)
+  }
 
   reported = @report(id).collect() catch e {
     if tasks.is_canceled() { fail Interrupted {} }
     return Attempt { trace, failure: failure else :unreadable("its report", "{e}") }
   }
 
-  for file in reported {
+  for at, file in reported {
+    invariant every name in step.inputs { trace.inputs.has(name) }
+    invariant every name, content in trace.inputs {
+      content is :unsteady or @held_still(id, name, content)
+    }
+
+    invariant if failure is none {
+      every done in reported[..at] { trace.has_reported(done) or @is_on_route(id, done) }
+    }
+
     if @makers_on_route(file).has(id) { continue }  // A step may read back its own output.
     content = @content_read(id, file)
     if content is :unreadable(why) and @maker_of(file) is none {
@@ -208,6 +255,9 @@ fn Builder.attempt_of(edit self, ending: Ending) -> Attempt {
 // What a command that has just ended saw in a file. That's what is there now, provided that the
 // file held still for the whole run.
 fn Builder.content_read(edit self, id: Size, file: Str) -> Content {
+  claim identical(self, Builder { ..old self, viewer: @viewer }) and @viewer.remembers(old @viewer)
+  claim if succeeds { result is :unsteady or @held_still(id, file, result) }
+
   if @makers_on_route(file).any(maker => @has_run_since(maker, id)) { return :unsteady }
 
   after = @viewer.look(file)

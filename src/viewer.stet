@@ -23,7 +23,7 @@ pub type Viewer {
   disk_time: FileTime? = none,  // The disk's clock is known to have reached this time.
   // The key has the time of the file's last change of any kind, which no program can put back.
   digests: Map<(Version, FileTime), Text> = Map(),
-  looks: Map<Text, Look> = Map(),
+  pub readonly looks: Map<Text, Look> = Map(),
   pub readonly routes: Map<Text, List<Text>> = Map(),
 }
 
