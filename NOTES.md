@@ -34,6 +34,8 @@
   So does one that's stopped for using the terminal, or that leaves a process running, whatever its code.
 - A missing declared input blocks its step. A missing reported one doesn't, and the step runs again
   when it appears.
+- A step that newly reports a file whose maker ran at the same time always runs again, since nothing
+  shows when it read the file.
 - A step that newly reports a missing file runs a second time if that file's folder changed during the
   run, since the file might have been removed after it was read.
 - A step whose files keep changing under it fails after four runs in one build, so it shouldn't report

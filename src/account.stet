@@ -58,7 +58,8 @@ fn describe_cause(cause: Cause) -> Text {
   match cause {
     :never_succeeded => "it had no earlier success"
     :interrupted => "its last run was interrupted"
-    :read_too_early(file, maker) => "it read {file} before {maker} had made it"
+    :read_too_early(file, maker, true) => "it read {file} before {maker} had made it"
+    :read_too_early(file, maker, false) => "it may have read {file} before {maker} had made it"
     :changed(:command) => "its command changed"
     :changed(:input(file)) => "input {file} changed"
     :changed(:input_unsteady(file)) => "{file} may have changed during its last run"

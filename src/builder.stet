@@ -93,7 +93,7 @@ fn Builder.take_turn(edit self, id: Size, facts: Facts) {
       :wait => @stories[id].outcome == old @stories[id].outcome and @starting == old @starting
       :run(cause) => (@starting.has(id)
           and @stories[id].runs.last() is some(given)
-          and (given == cause or given is :read_too_early(_, _)))
+          and (given == cause or given is :read_too_early(_, _, _)))
         or @stories[id].outcome is some(:failed(:keeps_changing(_) | :not_run(_)))
       :settle(:blocked(:missing(_))) =>
         @stories[id].outcome is some(:blocked(_)) and @starting == old @starting

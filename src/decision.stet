@@ -25,7 +25,7 @@ pub type Cause =
   | never_succeeded
   | interrupted
   | changed(Change)
-  | read_too_early(file: Text, maker: Text)
+  | read_too_early(file: Text, maker: Text, is_certain: Bool)  // It isn't if the two overlapped.
 
 pub type Outcome = built | up_to_date | failed(Failure) | blocked(Obstacle)
 
@@ -100,7 +100,7 @@ spec fn Facts.show_cause(self, step: Step, cause: Cause) -> Bool {
     :changed(change) => @latest_trace() is some(trace)
       and (trace.shows_input_change(change, step, @inputs)
         or trace.shows_output_change(change, @outputs))
-    :read_too_early(_, _) => false  // Only the builder knows when each command ran.
+    :read_too_early(_, _, _) => false  // Only the builder knows when each command ran.
   }
 }
 

@@ -143,8 +143,9 @@ test "a step that asks for a file before it's made runs again, and next time wai
   file = each("gen/h", "/here/./gen/h")
   jobs = each("-j 1", "-j 2")
   with_project([step("a", "include {file}; write a", "", "a"), generator()], () => {
+    verb = if jobs == "-j 1" { "read" } else { "may have read" }
     expect build(jobs)[0]
-      == "ran a: it had no earlier success; then again because it read {file} before gen had made it"
+      == "ran a: it had no earlier success; then again because it {verb} {file} before gen had made it"
     write_file("source", "two")
     expect build(jobs) == ["ran a: input {file} changed", "ran gen: input source changed"]
     expect read_file("a") == "two"
@@ -171,6 +172,12 @@ test "a stale read is noticed even if the maker ends before the reader" with sce
   with_project([step("a", "sleep 1; include h; sleep 9; write a", "", "a"), maker], () => {
     _ = build()
     expect read_file("a") == "half+half"
+  })
+}
+
+test "a file that's read just after it's made isn't said to have been read before" with scenarios {
+  with_project([step("a", "sleep 5; include gen/h; write a", "", "a"), generator()], () => {
+    expect build()[0].ends_with("again because it may have read gen/h before gen had made it")
   })
 }
 

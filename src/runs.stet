@@ -23,16 +23,25 @@ fn Builder.has_run_since(self, maker: Size, reader: Size) -> Bool {
   not (making.last_round is some(last) and last <= reading.first_round)
 }
 
+// Whether `maker`'s latest run began only after `reader`'s had ended.
+fn Builder.has_run_after(self, maker: Size, reader: Size) -> Bool {
+  ended = @runs.get(reader)?.last_round else return false
+  @runs.get(maker) is some(making) and ended <= making.first_round
+}
+
 // Finds an input that was made after the step's latest run had read it. That's the cause to give
 // even if other inputs changed too, since it decides whether the run counts as a try.
 fn Builder.early_read(edit self, id: Size, facts: Facts) -> Cause? {
   claim if result is some(cause) {
-    cause is :read_too_early(file, name)
+    cause is :read_too_early(file, name, is_certain)
       and facts.attempt is some(attempt)
       and facts.inputs.get(file) is some(content)
       and not is_same(attempt.trace.inputs.get(file), content)
       and (any maker, step in @steps {
-        step.name == name and @is_on_route(maker, file) and @has_run_since(maker, id)
+        step.name == name
+          and @is_on_route(maker, file)
+          and @has_run_since(maker, id)
+          and is_certain == @has_run_after(maker, id)
       })
   }
 
@@ -40,7 +49,7 @@ fn Builder.early_read(edit self, id: Size, facts: Facts) -> Cause? {
   for file, content in facts.inputs {
     if attempt.trace.has_read(file, content) { continue }
     maker = @makers_on_route(file).first_where(maker => @has_run_since(maker, id)) else continue
-    return :read_too_early(file, @steps[maker].name)
+    return :read_too_early(file, @steps[maker].name, @has_run_after(maker, id))
   }
 
   none
@@ -50,10 +59,10 @@ fn Builder.prepare(edit self, id: Size, cause: Cause, facts: Facts) {
   // The step is only given up on after four runs that didn't follow an early read.
   claim if @stories.get(id)?.outcome is some(:failed(:keeps_changing(_)))
       and (old @stories)[id].outcome is none {
-    (old @stories)[id].runs.count(each => each is not :read_too_early(_, _)) >= 4
+    (old @stories)[id].runs.count(each => each is not :read_too_early(_, _, _)) >= 4
   }
 
-  tries = (@stories[id].runs + [cause]).count(each => each is not :read_too_early(_, _))
+  tries = (@stories[id].runs + [cause]).count(each => each is not :read_too_early(_, _, _))
   if tries > max_tries { return @settle(id, :failed(:keeps_changing(cause))) }
 
   var before = Map<Text, Look>()
