@@ -1,9 +1,14 @@
 // Compares a series of edits and builds with a model that builds everything from scratch each time.
 import server/scenarios { read_file, remove_file, write_file }
 import ./main
+import ./plan { Step }
 import ./project { build, declare, step }
+import ./witness { Diary, Evidence, Notebook }
+
+with Diary = Notebook.new()
 
 const count = 4
+const files = List.filled_by(count, id => "source{id}") + List.filled_by(count, id => "out{id}")
 
 type Id = Int where 0 <= it < count
 
@@ -83,33 +88,50 @@ fn Model.apply(edit self, id: Id, change: Edit) {
   }
 }
 
+fn Model.steps(self) -> List<Step> {
+  List.filled_by(count, id => {
+    input = if @declared[id] is some(other) { "out{other}" } else { "" }
+    step("s{id}", "obey source{id}; write out{id}", input, "out{id}")
+  })
+}
+
 fn Model.save(self) {
   for id, source in @sources { write_file("source{id}", source.script(id)) }
-  declare(List.filled_by(count, id => {
-    input = if @declared[id] is some(other) { "out{other}" } else { "" }
-    step("s{id}", "write ran{id}; obey source{id}; write out{id}", input, "out{id}")
-  }))
+  declare(@steps())
 }
 
 // `earlier` is what the build before this one made.
 fn Model.check_build(self, jobs: Int, earlier: [Made?]) -> List<Made?> {
   @save()
   expected = List.filled_by(count, id => @make(id))
-  outputs_before = List.filled_by(count, id => read_file("out{id}"))
-  for id in 0..count { remove_file("ran{id}") }
-
+  steps = @steps()
+  files_before = witness.read_in_scene(files)
+  Diary.begin_build(steps)
   lines = build("-j {jobs}", if expected.has(none) { 1 } else { 0 })
+  evidence = Evidence {
+    steps,
+    jobs,
+    before: files_before,
+    after: witness.read_in_scene(files),
+    lines,
+    runs: Diary.runs(),
+    build: Diary.build(),
+  }
+
+  evidence.check()
+
   for id, line in lines {
     made = expected[id] else {
       expect line.starts_with("failed") or line.starts_with("blocked")
       continue
     }
 
-    has_run = read_file("ran{id}") is not none
+    has_run = not evidence.runs_of(steps[id]).is_empty()
     expect line.starts_with(if has_run { "ran" } else { "skipped" })
     expect read_file("out{id}") == made.output
     if earlier[id] is some(before) {
-      expect has_run == (before.inputs != made.inputs or outputs_before[id] != before.output)
+      expect has_run
+        == (before.inputs != made.inputs or files_before.get("out{id}") != before.output)
     }
   }
 
@@ -122,7 +144,7 @@ test "builds make what a fresh one would, and run just the steps that changed" (
 ) with scenarios {
   set_time_limit(120s)
   jobs = if is_serial { 1 } else { 3 }
-  scenarios.run(main.main, autostart: false, other_programs: _ => project.shell(), () => {
+  scenarios.run(main.main, autostart: false, other_programs: _ => witness.shell(files), () => {
     sources: List<Source> = [
       Source { obeys: 1 },
       Source { obeys: 3, points_to: 2 },
