@@ -3,14 +3,26 @@ import server/scenarios { read_file, remove_file, write_file }
 import ./main
 import ./plan { Step }
 import ./project { build, declare, step }
-import ./witness { Diary, Evidence, Notebook }
+import ./witness { Diary, Evidence, Files, Notebook }
 
 with Diary = Notebook.new()
 
-const count = 4
-const files = List.filled_by(count, id => "source{id}") + List.filled_by(count, id => "out{id}")
+const count = 5
+
+// Each output, and the step that makes it. Two steps have a second one, and the last has none.
+const outputs: List<(Text, Int)> = [
+  ("out0", 0),
+  ("out1", 1),
+  ("out2", 2),
+  ("out3", 3),
+  ("gen/side1", 1),
+  ("gen/side3", 3),
+]
+
+const files = List.filled_by(count, id => "source{id}") + outputs.map(((file, _)) => Text(file))
 
 type Id = Int where 0 <= it < count
+type Output = Int where 0 <= it < 6
 
 // What a step's source tells it to do.
 data Source {
@@ -18,8 +30,17 @@ data Source {
   comment: Bool = false,  // This doesn't reach the output.
   is_slow: Bool = false,
   is_broken: Bool = false,
-  obeys: Id? = none,      // an output that it reads, and whose pointer it follows
-  points_to: Id? = none,  // an output that those who obey this one's output read too
+  is_missing: Bool = false,
+  obeys: Output? = none,      // an output that it reads, and whose pointer it follows
+  points_to: Output? = none,  // an output that those who obey this one's output read too
+}
+
+// What the build file says of a step.
+data Entry {
+  option: Bool = false,  // This is part of the command, and only reaches a second output.
+  declares_source: Bool = false,
+  declares: Output? = none,
+  is_taken_out: Bool = false,
 }
 
 type Edit =
@@ -27,85 +48,136 @@ type Edit =
   | comment
   | speed
   | break_or_mend
-  | obey(Id?)
-  | point_to(Id?)
-  | declare(Id?)
-  | spoil_output
-  | remove_output
+  | remove_or_restore_source
+  | obey(Output?)
+  | point_to(Output?)
+  | command
+  | declare(Output?)
+  | declare_or_drop_source
+  | take_out_or_put_back
+  | spoil_output(Output)
+  | remove_output(Output)
 
-// What a step reads and makes in a build from scratch.
-data Made { inputs: Map<Text, Text>, output: Text }
+// What a step runs, reads and makes in a build from scratch.
+data Made { command: Text, inputs: Map<Text, Text?> = Map(), outputs: Files = Map() }
 
-data Model { sources: List<Source>, declared: List<Id?> }
+data Model {
+  sources: List<Source>,
+  entries: List<Entry>,
+  last_made: Map<Text, Made> = Map(),  // for each step whose last success is known
+}
 
 // An output is a script too. It has whoever obeys it copy this source's value into their own
 // output.
 fn Source.script(self, id: Int) -> Text {
   var script = "# {@comment}; quote quote # {id} {@value};"
-  if @obeys is some(other) { script += "obey out{other};" }
+  if @obeys is some(other) { script += "obey {outputs[other].0};" }
   if @is_slow { script += "sleep 2;" }
-  if @points_to is some(other) { script += "quote report out{other};" }
+  if @points_to is some(other) { script += "quote report {outputs[other].0};" }
   if @is_broken { script + "fail" } else { script }
 }
 
+fn Entry.step(self, id: Int) -> Step {
+  var command = "# {@option}; obey source{id};", made = ""
+  for (file, maker) in outputs {
+    if maker != id { continue }
+    if not made.is_empty() { command += "quote quote # {file} {@option};" }
+    command += "write {file};"
+    made += " {file}"
+  }
+
+  source = if @declares_source { "source{id}" } else { "" }
+  other = if @declares is some(output) { outputs[output].0 } else { "" }
+  step("s{id}", command, "{source} {other}", made)
+}
+
+// Makes one step, and first makes each file that it reads. It never looks at an old output.
+data Scratch { steps: List<Step>, disk: Files }
+
 // Returns none if the step fails, or needs one that fails, or needs itself.
-fn Model.make(self, id: Int, depth: Int = 0) -> Made? {
-  source = @sources[id]
-  if source.is_broken or depth > count { return none }
-  var made = Made {
-    inputs: Map.of_pairs([("source", source.script(id))]),
-    output: "quote # {id} {source.value};",
-  }
+fn Scratch.make(self, step: Step, depth: Int = 0) -> Made? {
+  if depth > count { return none }
+  var made = Made { command: step.command }, text = ""
+  for file in step.inputs { made.inputs[file] = try try @contents(file, depth) }
 
-  if @declared[id] is some(other) {
-    made.inputs["out{other}"] = (try @make(other, depth + 1)).output
-  }
-
-  if source.obeys is some(other) {
-    made.inputs["out{other}"] = (try @make(other, depth + 1)).output
-    made.output += "# {other} {@sources[other].value};"
-    if @sources[other].points_to is some(third) and third != id {
-      made.inputs["out{third}"] = (try @make(third, depth + 1)).output
+  var actions = step.command.split(';').map(action => Text(action))
+  while not actions.is_empty() {
+    action = actions.remove(0)
+    match action.words().list() {
+      ["obey", file] => {
+        script = try try @contents(file, depth)
+        made.inputs[file] = script
+        actions = script.split(';').map(next => Text(next)) + actions
+      }
+      ["report", file] => if not step.outputs.any(output => output == file) {
+        made.inputs[file] = try @contents(file, depth)
+      }
+      ["quote", ..] => text += action.trim().trim_prefix("quote ") + ";"
+      ["write", file] => made.outputs[file] = replace(edit text, "")
+      ["fail"] => return none
+      [] | ["#" | "sleep", ..] => {}
+      else => panic("unknown action")
     }
   }
 
-  if source.points_to is some(other) { made.output += "report out{other};" }
   made
+}
+
+// Returns none if the file can't be made. One that no step makes is a source, and may be missing.
+fn Scratch.contents(self, file: Str, depth: Int) -> (Text?)? {
+  maker = @steps.first_where(step => step.outputs.any(output => output == file))
+    else return some(@disk.get(file))
+  some((try @make(maker, depth + 1)).outputs.get(file))
 }
 
 fn Model.apply(edit self, id: Id, change: Edit) {
   edit source = @sources[id]
+  edit entry = @entries[id]
   match change {
     :value => source.value = not source.value
     :comment => source.comment = not source.comment
     :speed => source.is_slow = not source.is_slow
     :break_or_mend => source.is_broken = not source.is_broken
+    :remove_or_restore_source => source.is_missing = not source.is_missing
     :obey(other) => source.obeys = other
     :point_to(other) => source.points_to = other
-    :declare(other) => @declared[id] = other
-    :spoil_output => write_file("out{id}", "report out0; report out3; fail")
-    :remove_output => remove_file("out{id}")
+    :command => entry.option = not entry.option
+    :declare(other) => entry.declares = other
+    :declare_or_drop_source => entry.declares_source = not entry.declares_source
+    :take_out_or_put_back => entry.is_taken_out = not entry.is_taken_out
+    :spoil_output(output) => write_file(outputs[output].0, "report out0; report out3; fail")
+    :remove_output(output) => remove_file(outputs[output].0)
   }
 }
 
 fn Model.steps(self) -> List<Step> {
-  List.filled_by(count, id => {
-    input = if @declared[id] is some(other) { "out{other}" } else { "" }
-    step("s{id}", "obey source{id}; write out{id}", input, "out{id}")
-  })
+  var steps = List<Step>()
+  for id, entry in @entries {
+    if not entry.is_taken_out { steps.push(entry.step(id)) }
+  }
+
+  steps
 }
 
 fn Model.save(self) {
-  for id, source in @sources { write_file("source{id}", source.script(id)) }
+  for id, source in @sources {
+    if source.is_missing {
+      remove_file("source{id}")
+    } else {
+      write_file("source{id}", source.script(id))
+    }
+  }
+
   declare(@steps())
 }
 
-// `earlier` is what the build before this one made.
-fn Model.check_build(self, jobs: Int, earlier: [Made?]) -> List<Made?> {
+fn Model.check_build(edit self, jobs: Int) {
   @save()
-  expected = List.filled_by(count, id => @make(id))
   steps = @steps()
   files_before = witness.read_in_scene(files)
+  scratch = Scratch { steps, disk: files_before }
+  expected = steps.map(step => scratch.make(step))
+
   Diary.begin_build(steps)
   lines = build("-j {jobs}", if expected.has(none) { 1 } else { 0 })
   evidence = Evidence {
@@ -119,23 +191,48 @@ fn Model.check_build(self, jobs: Int, earlier: [Made?]) -> List<Made?> {
   }
 
   evidence.check()
+  for at, step in steps { @check_step(step, lines[at], expected[at], evidence) }
+}
 
-  for id, line in lines {
-    made = expected[id] else {
-      expect line.starts_with("failed") or line.starts_with("blocked")
-      continue
-    }
-
-    has_run = not evidence.runs_of(steps[id]).is_empty()
-    expect line.starts_with(if has_run { "ran" } else { "skipped" })
-    expect read_file("out{id}") == made.output
-    if earlier[id] is some(before) {
-      expect has_run
-        == (before.inputs != made.inputs or files_before.get("out{id}") != before.output)
-    }
+fn Model.check_step(edit self, step: Step, line: Str, expected: Made?, evidence: Evidence) {
+  has_run = not evidence.runs_of(step).is_empty()
+  made = expected else {
+    expect line.starts_with("failed") or line.starts_with("blocked")
+    if has_run { @last_made.swap_remove(step.name) }
+    return
   }
 
-  expected
+  expect line.starts_with(if has_run { "ran" } else { "skipped" })
+  for file, text in made.outputs { expect read_file(file) == text }
+  if @last_made.get(step.name) is some(last) {
+    was_intact = last.outputs.all((file, text) => evidence.before.get(file) == text)
+    expect has_run == (last.command != made.command or last.inputs != made.inputs or not was_intact)
+  }
+
+  @last_made[step.name] = made
+}
+
+fn with_model(scene: fn(edit Model)) {
+  scenarios.run(main.main, autostart: false, other_programs: _ => witness.shell(files), () => {
+    var model = Model {
+      sources: [
+        Source { obeys: 1 },
+        Source { obeys: 3, points_to: 2 },
+        Source {},
+        Source {},
+        Source { obeys: 4 },
+      ],
+      entries: [
+        Entry {},
+        Entry {},
+        Entry { declares_source: true, declares: 5 },
+        Entry {},
+        Entry { declares: 0 },
+      ],
+    }
+
+    scene(edit model)
+  })
 }
 
 test "builds make what a fresh one would, and run just the steps that changed" (
@@ -144,20 +241,26 @@ test "builds make what a fresh one would, and run just the steps that changed" (
 ) with scenarios {
   set_time_limit(120s)
   jobs = if is_serial { 1 } else { 3 }
-  scenarios.run(main.main, autostart: false, other_programs: _ => witness.shell(files), () => {
-    sources: List<Source> = [
-      Source { obeys: 1 },
-      Source { obeys: 3, points_to: 2 },
-      Source {},
-      Source {},
-    ]
-    var model = Model { sources, declared: List.filled(count, none) }
-    var made = model.check_build(jobs, List.filled(count, none))
+  with_model((edit model) => {
+    model.check_build(jobs)
     for (id, change, then_builds) in edits {
       model.apply(id, change)
-      if then_builds { made = model.check_build(jobs, made) }
+      if then_builds { model.check_build(jobs) }
     }
 
-    _ = model.check_build(jobs, made)
+    model.check_build(jobs)
+  })
+}
+
+test "any one step can be changed and changed back" with scenarios {
+  set_time_limit(120s)
+  id = each(0..count)
+  change: Edit = each(:command, :break_or_mend, :remove_or_restore_source, :take_out_or_put_back)
+  with_model((edit model) => {
+    model.check_build(3)
+    for _ in 0..2 {
+      model.apply(id, change)
+      model.check_build(3)
+    }
   })
 }
