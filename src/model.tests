@@ -1,8 +1,8 @@
 // Compares a series of edits and builds with a model that builds everything from scratch each time.
-import server/scenarios { read_file, remove_file, write_file }
+import server/scenarios { HostProcess, read_file, remove_file, start_command, wait, write_file }
 import ./main
 import ./plan { Step }
-import ./project { build, declare, step }
+import ./project { account_lines, declare, step }
 import ./witness { Diary, Evidence, Files, Notebook }
 
 with Diary = Notebook.new()
@@ -58,6 +58,18 @@ type Edit =
   | spoil_output(Output)
   | remove_output(Output)
 
+// What happens part way through a build, and the exit code if that stops it.
+table Upset     | exit_code: Int? {
+  edit_sources  | none
+  edit_and_undo | none
+  interrupt     | 130
+  kill          | 137
+}
+
+// Commands take tens of seconds, and an upset comes halfway through one of those periods. So each
+// command is then plainly running or not. main.tests tries the moments in between.
+type Period = Int where 0 <= it < 5
+
 // What a step runs, reads and makes in a build from scratch.
 data Made { command: Text, inputs: Map<Text, Text?> = Map(), outputs: Files = Map() }
 
@@ -72,7 +84,7 @@ data Model {
 fn Source.script(self, id: Int) -> Text {
   var script = "# {@comment}; quote quote # {id} {@value};"
   if @obeys is some(other) { script += "obey {outputs[other].0};" }
-  if @is_slow { script += "sleep 2;" }
+  if @is_slow { script += "sleep 20;" }
   if @points_to is some(other) { script += "quote report {outputs[other].0};" }
   if @is_broken { script + "fail" } else { script }
 }
@@ -88,7 +100,7 @@ fn Entry.step(self, id: Int) -> Step {
 
   source = if @declares_source { "source{id}" } else { "" }
   other = if @declares is some(output) { outputs[output].0 } else { "" }
-  step("s{id}", command, "{source} {other}", made)
+  step("s{id}", command + "sleep 10", "{source} {other}", made)
 }
 
 // Makes one step, and first makes each file that it reads. It never looks at an old output.
@@ -171,27 +183,73 @@ fn Model.save(self) {
   declare(@steps())
 }
 
-fn Model.check_build(edit self, jobs: Int) {
+// Edits the source of each step whose command is running.
+fn Model.edit_running_steps(edit self) {
+  for run in Diary.runs() {
+    if run.build != Diary.build() or run.ended is not none { continue }
+    id = run.step.name.trim_prefix("s").to_int() else panic("a step is named by its number")
+    @sources[id].value = not @sources[id].value
+    write_file("source{id}", @sources[id].script(id))
+    Diary.note_edit("source{id}")
+    @last_made.swap_remove(run.step.name)
+  }
+}
+
+fn Model.disturb(edit self, process: HostProcess, upset: Upset) {
+  match upset {
+    :edit_sources => @edit_running_steps()
+    :edit_and_undo => {
+      @edit_running_steps()
+      wait(1s)
+      @edit_running_steps()
+    }
+    :interrupt => process.signal(:int)
+    :kill => process.signal(:kill)
+  }
+}
+
+fn Model.check_build(edit self, jobs: Int, upset: (Period, Upset)? = none) {
   @save()
   steps = @steps()
-  files_before = witness.read_in_scene(files)
-  scratch = Scratch { steps, disk: files_before }
-  expected = steps.map(step => scratch.make(step))
-
+  before = witness.read_in_scene(files)
   Diary.begin_build(steps)
-  lines = build("-j {jobs}", if expected.has(none) { 1 } else { 0 })
+  process = start_command("-j {jobs}")
+  var signal_code: Int? = none
+  if upset is some((period, kind)) {
+    wait(10s * period + 5s)
+    if process.exit_code() is none {
+      @disturb(process, kind)
+      signal_code = kind.exit_code
+    }
+  }
+
+  exit_code = process.wait_for_exit(1h)
+  after = witness.read_in_scene(files)
+  scratch = Scratch { steps, disk: after }
+  expected = steps.map(step => scratch.make(step))
+  expect exit_code == (signal_code else if expected.has(none) { 1 } else { 0 })
+
+  // A build that's killed gives no account, so the next one shows what it kept.
+  was_killed = signal_code == Upset.kill.exit_code
+  lines = if was_killed { [] } else { account_lines(process.stdout()) }
   evidence = Evidence {
     steps,
     jobs,
-    before: files_before,
-    after: witness.read_in_scene(files),
+    before,
+    after,
     lines,
     runs: Diary.runs(),
     build: Diary.build(),
   }
 
-  evidence.check()
-  for at, step in steps { @check_step(step, lines[at], expected[at], evidence) }
+  if not was_killed { evidence.check() }
+  for at, step in steps {
+    if was_killed or (signal_code is not none and lines[at].starts_with("stopped")) {
+      if not evidence.runs_of(step).is_empty() { @last_made.swap_remove(step.name) }
+    } else {
+      @check_step(step, lines[at], expected[at], evidence)
+    }
+  }
 }
 
 fn Model.check_step(edit self, step: Step, line: Str, expected: Made?, evidence: Evidence) {
@@ -249,6 +307,44 @@ test "builds make what a fresh one would, and run just the steps that changed" (
     }
 
     model.check_build(jobs)
+  })
+}
+
+test "so do builds that are stopped part way, or whose sources are edited meanwhile" (
+  rounds: List<(Id, Edit, Period, Upset)>,
+  is_serial: Bool,
+  is_built: Bool,
+) with scenarios {
+  set_time_limit(120s)
+  jobs = if is_serial { 1 } else { 3 }
+  with_model((edit model) => {
+    if is_built { model.check_build(jobs) }
+    for (id, change, period, upset) in rounds {
+      model.apply(id, change)
+      model.check_build(jobs, (period, upset))
+    }
+
+    model.check_build(jobs)
+  })
+}
+
+test "a step that's interrupted as it remakes the same output runs again, even after a time away"
+    with scenarios {
+  set_time_limit(120s)
+  output = each(0..outputs.size)
+  id = outputs[output].1
+  upset: Upset = each(:interrupt, :kill)
+  with_model((edit model) => {
+    model.check_build(3)
+    model.apply(id, :remove_output(output))
+    model.check_build(3, (0, upset))
+    expect Diary.runs().last() is some(run) and run.step.name == "s{id}" and run.ended is none
+    for _ in 0..2 {
+      model.apply(id, :take_out_or_put_back)
+      model.check_build(3)
+    }
+
+    expect Diary.runs().last()?.step.name == "s{id}" and Diary.runs().last()?.exit_code == 0
   })
 }
 

@@ -23,7 +23,11 @@ pub fn declare(steps: [Step]) {
 pub fn build(arguments: Str = "-j 4", exit_code: Int = 0) -> List<Text> {
   ended = run_command(arguments)
   expect ended.exit_code == exit_code
-  lines = ended.stdout.lines()
+  account_lines(ended.stdout)
+}
+
+pub fn account_lines(stdout: Str) -> List<Text> {
+  lines = stdout.lines()
   lines[..lines.size - 1].map(line => line.words().list().join(" "))
 }
 

@@ -25,12 +25,14 @@ pub data Run {
   exit_code: u8? = none,
   reported: List<Text> = [],
   left: Files = Map(),
+  edited: List<Text> = [],  // the files that were edited while it ran
 }
 
 pub port Diary {
   begin_build(steps: [Step])
   begin_run(command: Str, found: Files) -> Size
   end_run(at: Size, exit_code: u8, reported: [Text], left: Files)
+  note_edit(file: Str)
   runs() -> List<Run>
   build() -> Int
 }
@@ -54,6 +56,12 @@ pub Notebook is Diary {
 
   fn end_run(edit self, at: Size, exit_code: u8, reported: [Text], left: Files) {
     @entries[at] = Run { ..@entries[at], ended: Clock.now().ms(), exit_code, reported, left }
+  }
+
+  fn note_edit(edit self, file: Str) {
+    for edit run in @entries {
+      if run.build == @builds and run.ended is none { run.edited.push(file) }
+    }
   }
 
   fn runs(self) -> List<Run> { @entries }
@@ -146,14 +154,14 @@ fn Evidence.check_line(self, step: Step, line: Str) {
 
   match heading {
     "ran" => expect runs.last()?.exit_code == 0
-    "skipped" => {
-      expect @causes(step, never_ms, @after) == []
-      expect @reasons_to_skip(step).has(Text(verdict))
-    }
+    "skipped" => expect @reasons_to_skip(step).has(Text(verdict))
     "failed" => expect verdict == "exit code 1" and runs.last()?.exit_code == 1
     "blocked" => expect @obstacles(step).has(Text(verdict))
+    "stopped" => expect verdict == "the build was stopped first"
     else => panic("unknown heading")
   }
+
+  if heading is "ran" | "skipped" | "failed" { expect @causes(step, never_ms, @after) == [] }
 }
 
 fn Evidence.heading(self, step: Step) -> Str {
@@ -175,8 +183,15 @@ fn Evidence.baseline(self, step: Step, time: Int = never_ms) -> Run? {
 
 // Each true reason why the step has to run at that time, when the files are as in `now`.
 fn Evidence.causes(self, step: Step, time: Int, now: Files) -> List<Text> {
-  last = @baseline(step, time) else return ["it had no earlier success"]
   var causes = List<Text>()
+  latest = @runs.last_where(run => run.step.name == step.name and run.began < time)
+  if latest is some(run)
+      and run.ended is none
+      and (@baseline(step, time) is none or not step.outputs.is_empty()) {
+    causes.push("its last run was interrupted")
+  }
+
+  last = @baseline(step, time) else return causes + ["it had no earlier success"]
   if last.step.command != step.command { causes.push("its command changed") }
   for file in step.inputs {
     if not last.inputs().has(Text(file)) { causes.push("input {file} was added") }
@@ -188,6 +203,8 @@ fn Evidence.causes(self, step: Step, time: Int, now: Files) -> List<Text> {
     } else if last.found.get(file) != now.get(file) {
       causes.push("input {file} changed")
     }
+
+    if last.edited.has(file) { causes.push("{file} may have changed during its last run") }
   }
 
   if last.build == @build { return causes }
