@@ -192,6 +192,27 @@ test "a newly reported file that's edited or removed during the run is noticed" 
   })
 }
 
+test "a link's target that's edited or replaced during the run is noticed, as is a new target"
+    with scenarios {
+  // The file `older` was written before the build, so its own time gives nothing away.
+  edit_file = each(
+    "remove source; say two; write source",
+    "rename older source",
+    "remove alias; link older alias",
+  )
+  declared = each("", "alias")
+  with_project([step("setup", "link source alias", "", "")], () => {
+    write_file("older", "two")
+    _ = build()
+    declare([
+      step("a", "include alias; sleep 2; write a", declared, "a"),
+      step("editor", "sleep 1; {edit_file}", "", ""),
+    ])
+    expect build()[0].ends_with("again because alias may have changed during its last run")
+    expect read_file("a") == "two"
+  })
+}
+
 test "a reported file whose maker fails blocks the step only while it's still read" with scenarios {
   broken = step("gen", "fail", "", "gen/h")
   reader = step("a", "include gen/h; write a", "", "a")

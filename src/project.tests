@@ -1,4 +1,5 @@
 // Helpers that run the real main in a project on a simulated machine.
+import file_details
 import io
 import json
 import tasks
@@ -72,6 +73,8 @@ fn act(words: [Str], edit text: Text) {
     ["write", file] =>
       io.open_to_write(places.path(file), durable: false).add(replace(edit text, ""))
     ["remove", file] => io.remove(places.path(file), durable: false)
+    ["rename", from, to] => io.rename(places.path(from), places.path(to))
+    ["link", target, name] => file_details.make_symlink(places.path(target), places.path(name))
     ["sleep", seconds] => if tasks.sleep(1s * (seconds.to_int() else panic("not a number")))
         is not :woke {
       fail Stopped {}
