@@ -23,6 +23,15 @@ test "commands run side by side, and their lines aren't mixed" {
   expect printed() == "b | oops\na | one\na | two\n"
 }
 
+test "a line that doesn't end is printed in pieces" {
+  piece = "x".repeat(max_held_bytes)
+  Exec.register("/bin/sh", Script { steps: [:stdout(piece), :sleep(1s), :stdout("y")] })
+  var commands = Commands.new()
+  commands.start(0, Step { name: "a", command: "true" })
+  _ = commands.wait()
+  expect printed() == "a | {piece}\na | y\n"
+}
+
 test "a command that can't start has failed" {
   Exec.register("/bin/sh", Script { runnable: false })
   var commands = Commands.new()

@@ -40,3 +40,10 @@ test "a success whose line was cut short leaves the step unfinished" {
   expect Journal.open("journal").past("a")
     == Past { last_success: trace_of("old"), is_unfinished: true }
 }
+
+test "a damaged line is dropped from the file, and the others are kept" {
+  started = Entry.started("a").line()
+  io.save("journal", "garbage\n" + started)
+  expect Journal.open("journal").past("a").is_unfinished
+  expect io.read_text("journal") == started
+}

@@ -303,6 +303,14 @@ test "Ctrl-C still gives an account, and finished work is kept" with scenarios {
   })
 }
 
+test "a build that can't write its own files says so, and accounts for every step" with scenarios {
+  with_project(chain(), () => {
+    write_file(".rebuild/clock/in-the-way", "")
+    expect build(exit_code: 3)
+      == ["stopped last: the build was stopped first", "stopped first: the build was stopped first"]
+  })
+}
+
 test "a second build in the same folder is refused" with scenarios {
   with_project([step("a", "sleep 10; say x; write a", "", "a")], () => {
     first = start_command("")

@@ -120,12 +120,18 @@ rm die
 build 0
 expect_text out 'a: its last run was interrupted'
 
+# Each command holds the lock, so that a killed build's commands keep the next build out.
+project lock <<'END'
+{"steps": [{"name": "a", "command": "[ /dev/fd/10 -ef .rebuild/lock ]"}]}
+END
+build 0
+
 # The command exits with 0 when it's told to stop, and has a child of its own.
 for signal in TERM KILL; do
   project $signal <<'END'
 {"steps": [
   {"name": "slow", "outputs": ["a"],
-   "command": "trap 'exit 0' TERM; echo half >> a; [ -f pid ] || { sleep 30 & echo $! > pid; wait; }; echo rest >> a"}
+   "command": "trap 'sleep 0.1; echo > tidied; exit 0' TERM; echo half >> a; [ -f pid ] || { sleep 30 & echo $! > pid; wait; }; echo rest >> a"}
 ]}
 END
   "$PROGRAM" > first 2>&1 &
@@ -136,6 +142,7 @@ END
   kill -s $signal $builder
   wait $builder 2> /dev/null && exit 1
   [ $signal = KILL ] || expect_text first 'stopped slow'
+  [ $signal = KILL ] || [ -f tidied ] || { echo "the command had no time to clean up"; exit 1; }
   build 0
   expect_text out 'slow: its last run was interrupted'
   printf 'half\nrest\n' | cmp - a
