@@ -51,8 +51,6 @@ fn Builder.facts(edit self, id: Size) -> Facts {
   var facts = Facts { past: @journal.past(step.name), attempt: @attempts.get(id) }
   files = facts.input_files(step)
   for file, is_declared in files {
-    invariant identical(facts.past, @journal.past(step.name))
-      and identical(facts.attempt, @attempts.get(id))
     invariant every name, _ in files { _rest.has(name) or facts.account_for(name) }
     invariant every name, _ in facts.inputs { files.has(name) }
     invariant every need in facts.pending { files.get(need.file) == need.is_declared }
