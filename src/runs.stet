@@ -62,6 +62,14 @@ fn Builder.prepare(edit self, id: Size, cause: Cause, facts: Facts) {
     (old @stories)[id].runs.count(each => each is not :read_too_early(_, _, _)) >= 4
   }
 
+  // If it starts, how each known input looked is kept, to compare with when it ends.
+  claim if succeeds and @stories.get(id) is some(story) and story.outcome is none {
+    @runs.get(id) is some(run)
+      and (every file, _ in facts.inputs {
+        run.before.get(file) is some(look) and @viewer.looks.get(file) == look
+      })
+  }
+
   tries = (@stories[id].runs + [cause]).count(each => each is not :read_too_early(_, _, _))
   if tries > max_tries { return @settle(id, :failed(:keeps_changing(cause))) }
 
@@ -138,6 +146,19 @@ fn Builder.record(edit self, endings: [Ending]) {
         endings.any(
           ending => (old self).name_of(ending) == name and ending.ended.status is :exited(0)
         )
+      }
+    }
+  }
+
+  // A success is saved with the trace that was made of its run.
+  claim before Journal.add(_, entries) {
+    every entry in entries {
+      if entry is :succeeded(name, trace) {
+        any Builder.attempt_of(_, ending) returned attempt {
+          (old self).name_of(ending) == name
+            and attempt.failure is none
+            and identical(attempt.trace, trace)
+        }
       }
     }
   }
