@@ -258,6 +258,19 @@ test "a step may report its own output, but not a folder" with scenarios {
   )
 }
 
+test "a file that a step reads through a link of its own making is an input" with scenarios {
+  linker = step("a", "link gen/h alias; include alias; write a", "", "a alias")
+  with_project([linker, generator()], () => {
+    if each(false, true) { write_file("gen/h", "stale") }
+    _ = build("-j 1")
+    expect read_file("a") == "one"
+    expect build() == ["skipped a: nothing changed", "skipped gen: nothing changed"]
+    write_file("source", "two")
+    _ = build("-j 1")
+    expect read_file("a") == "two"
+  })
+}
+
 test "a reported file that becomes the step's own output isn't a cycle" with scenarios {
   command = "say x; write scratch; include scratch; write a"
   with_project([step("a", command, "", "a")], () => {

@@ -208,6 +208,13 @@ spec fn Builder.held_still(self, id: Size, file: Str, content: Content) -> Bool 
     and (if run.before.get(file) is some(before) { @viewer.looks.get(file) == before })
 }
 
+// `files` has the name or the file that it leads to, unless that's an output of the step `id`.
+spec fn Builder.is_watched(self, id: Size, name: Text, files: [Text]) -> Bool {
+  files.has(name)
+    or (@viewer.routes.get(name)?.last() is some(end)
+      and (files.has(end) or @makers.get(end) == id))
+}
+
 fn Builder.attempt_of(edit self, ending: Ending) -> Attempt {
   claim identical(self, Builder { ..old self, viewer: @viewer })
 
@@ -225,8 +232,10 @@ fn Builder.attempt_of(edit self, ending: Ending) -> Attempt {
   // A success's trace has every reported file too, apart from the step's own outputs.
   claim if succeeds and result.failure is none {
     any Report.collect(_) returned reported {
-      every file in reported {
-        result.trace.has_reported(file) or @is_on_route(ending.step, file)
+      any Builder.files_to_watch(_, id, names) returned watched {
+        id == ending.step
+          and names == reported
+          and (every file in watched { result.trace.has_reported(file) })
       }
     }
   }
@@ -259,17 +268,17 @@ fn Builder.attempt_of(edit self, ending: Ending) -> Attempt {
     return Attempt { trace, failure: failure else :unreadable("its report", "{e}") }
   }
 
-  for at, file in reported {
+  watched = @files_to_watch(id, reported)
+  for at, file in watched {
     invariant every name in step.inputs { trace.inputs.has(name) }
     invariant every name, content in trace.inputs {
       content is :unsteady or @held_still(id, name, content)
     }
 
     invariant if failure is none {
-      every done in reported[..at] { trace.has_reported(done) or @is_on_route(id, done) }
+      every done in watched[..at] { trace.has_reported(done) }
     }
 
-    if @makers_on_route(file).has(id) { continue }  // A step may read back its own output.
     content = @content_read(id, file)
     if content is :unreadable(why) and @maker_of(file) is none {
       failure = failure else :unreadable(file, why)
@@ -280,6 +289,27 @@ fn Builder.attempt_of(edit self, ending: Ending) -> Attempt {
   }
 
   Attempt { trace, failure }
+}
+
+// A step may read back its own output, and that's no input. But if the output is a link, what it
+// leads to is one.
+fn Builder.files_to_watch(edit self, id: Size, reported: [Text]) -> List<Text> {
+  claim identical(self, Builder { ..old self, viewer: @viewer }) and @viewer.remembers(old @viewer)
+  claim every name in reported { @is_watched(id, name, result) }
+
+  var files = List<Text>()
+  for at, name in reported {
+    invariant every done in reported[..at] { @is_watched(id, done, files) }
+
+    if @makers_on_route(name).has(id) {
+      end = @viewer.route(name).last() else panic("a route has an end")
+      if @makers.get(end) != id { files.push(end) }
+    } else {
+      files.push(name)
+    }
+  }
+
+  files
 }
 
 // What a command that has just ended saw in a file. That's what is there now, provided that the
