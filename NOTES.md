@@ -8,8 +8,11 @@
   nothing, unless it's in the command or in a declared or reported file.
 - **How far does rule 3 reach for an edit during a run?** The builder doesn't see a command's reads, so
   it goes by contents and file times. It misses a known input that's changed and then put back with its
-  old time, and a folder that's swapped above a file during the run that first reports it. An edit after
-  a step has settled is left to the next build.
+  old time, a known missing one that appears and is removed again, and a folder that's swapped above a
+  file during the run that first reports it. An edit after a step has settled is left to the next build.
+- **A step is taken out of the build file. What are the outputs that it left?** We say sources, like any
+  file that no step makes, even if the step had been interrupted. So other steps may read them, and
+  rules 2 and 4 don't reach them until the step is put back.
 
 ## Rules that must always hold
 1. A step whose command and inputs are byte for byte the same as at its last success, with its
@@ -32,14 +35,16 @@
   be read, such as a folder.
 - A command that's killed, or that exits with 129 to 192 as a shell then does, counts as interrupted.
   So does one that's stopped for using the terminal, or that leaves a process running, whatever its code.
-- A missing declared input blocks its step. A missing reported one doesn't, and the step runs again
-  when it appears.
+- A missing declared input blocks its step, even if it was made and then removed in this build. A
+  missing reported one doesn't, and the step runs again when it appears.
+- A step's report of its own output is ignored. If that output is a link, what it leads to is an input.
 - A step that newly reports a file whose maker ran at the same time always runs again, since nothing
   shows when it read the file.
 - A step that newly reports a missing file runs a second time if that file's folder changed during the
   run, since the file might have been removed after it was read.
 - A step whose files keep changing under it fails after four runs in one build, so it shouldn't report
-  its own scratch files. Runs that follow a read of a file that was yet to be made aren't counted.
+  its own scratch files, unless they're declared as outputs. Runs that follow a read of a file that was
+  yet to be made aren't counted.
 - Steps in a cycle are blocked, and that includes a step that declares its own output as an input.
 - A reported input that can't be made, through a failure or a cycle, only blocks a step that's otherwise
   unchanged. A changed step runs, to show whether it still reads that file.
