@@ -99,6 +99,8 @@ fn Builder.makers_on_route(edit self, file: Str) -> List<Size> {
 // A name may lead through links that steps make. Where it leads after one that isn't current is
 // anyone's guess, so that link's maker is the answer for now.
 fn Builder.maker_of(edit self, file: Str) -> Size? {
+  claim identical(self, Builder { ..old self, viewer: @viewer }) and @viewer.remembers(old @viewer)
+
   found = @makers_on_route(file)
   found.first_where(maker => not @stories[maker].is_current()) else found.last()
 }

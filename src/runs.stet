@@ -280,6 +280,12 @@ fn Builder.attempt_of(edit self, ending: Ending) -> Attempt {
     }
 
     content = @content_read(id, file)
+
+    // Looking at one more file leaves the earlier looks as they were.
+    prove every name, earlier in trace.inputs {
+      earlier is :unsteady or @held_still(id, name, earlier)
+    }
+
     if content is :unreadable(why) and @maker_of(file) is none {
       failure = failure else :unreadable(file, why)
     } else {
