@@ -34,7 +34,7 @@
 - A step fails if it doesn't make an output, leaves a process running, or reports something that can't
   be read, such as a folder.
 - A command that's killed, or that exits with 129 to 192 as a shell then does, counts as interrupted.
-  So does one that's stopped for using the terminal, or that leaves a process running, whatever its code.
+  So does one that's stopped for using the terminal, or that leaves a process running.
 - A missing declared input blocks its step, even if it was made and then removed in this build. A
   missing reported one doesn't, and the step runs again when it appears.
 - A step's report of its own output is ignored. If that output is a link, what it leads to is an input.
