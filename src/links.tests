@@ -25,3 +25,53 @@ test "a step waits for an output whose folder is linked elsewhere during the bui
     expect read_file("result") == "fresh"
   })
 }
+
+fn expect_nothing_to_do() {
+  expect build().all(line => line.ends_with(": nothing changed"))
+}
+
+type Folder = debug | release
+
+table Spelling | name_of_a: Str {
+  plain        | "out/a"
+  dotted       | "./out//a"
+  absolute     | "/here/out/a"
+  file_link    | "alias"
+  folder_link  | "top/out/a"
+}
+
+// One build, which sends out/ to a folder, makes out/a there and reads it.
+data Round {
+  folder: Folder,
+  spelling: Spelling,
+  is_declared: Bool,
+  is_reader_first: Bool,
+  is_serial: Bool,
+  is_read_back: Bool,  // Its maker reports out/a too.
+}
+
+test "an output is made before it's used, wherever its folder is sent" (rounds: List<Round>)
+    with scenarios {
+  set_time_limit(120s)
+  in_empty_project(() => {
+    for folder in Folder.all { write_file("{folder.name}/a", "stale") }
+    declare([step("user", "link out/a alias; link /here top", "", "")])
+    _ = build()
+    for number, round in rounds {
+      name = round.spelling.name_of_a
+      reader = if round.is_declared {
+        step("use", "read {name}; write result", "stamp {name}", "result")
+      } else {
+        step("use", "include {name}; write result", "stamp", "result")
+      }
+
+      read_back = if round.is_read_back { "report out/a" } else { "" }
+      maker = step("gen", "sleep 1; say {number}; write out/a; {read_back}", "stamp", "out/a")
+      steps: List<Step> = if round.is_reader_first { [reader, maker] } else { [maker, reader] }
+      declare([configure(round.folder.name)] + steps)
+      _ = build(if round.is_serial { "-j 1" } else { "-j 3" })
+      expect read_file("result") == "{number}"
+      expect_nothing_to_do()
+    }
+  })
+}
