@@ -75,3 +75,18 @@ test "an output is made before it's used, wherever its folder is sent" (rounds: 
     }
   })
 }
+
+test "a folder's link that's changed during the run that first reports a file in it is noticed"
+    with scenarios {
+  in_empty_project(() => {
+    for folder in Folder.all { write_file("{folder.name}/a", folder.name) }
+    declare([configure("debug")])
+    _ = build()
+    declare([
+      step("use", "include out/a; sleep 2; write result", "", "result"),
+      step("editor", "sleep 1; remove out; link release out", "", ""),
+    ])
+    _ = build()
+    expect read_file("result") == "release"
+  })
+}

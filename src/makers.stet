@@ -15,21 +15,30 @@ pub BadOutput is Shown {
   }
 }
 
-// Returns the step that makes the file at each place. No output may be at or below a reserved
-// place.
+// Returns the step that makes each output, by every name on its route. No output may be at or below
+// a reserved place.
 pub fn by_place(root: Str, steps: [Step], reserved: [Text]) -> Map<Text, Size> {
   var makers = Map<Text, Size>()
   for id, step in steps {
     for file in step.outputs {
-      place = places.of_output(root, file)
-      if reserved.any(top => place == top or place.starts_with("{top}/")) {
-        fail BadOutput.reserved(file, step.name)
-      }
+      for place in places.of_output(root, file) {
+        if reserved.any(top => place == top or place.starts_with("{top}/")) {
+          fail BadOutput.reserved(file, step.name)
+        }
 
-      first = makers.get_or_insert(place, id)
-      if first != id { fail BadOutput.shared(file, steps[first].name, step.name) }
+        first = makers.get_or_insert(place, id)
+        if first != id { fail BadOutput.shared(file, steps[first].name, step.name) }
+      }
     }
   }
 
   makers
+}
+
+// Adds where the step's outputs are now, since an earlier step may have linked their folders
+// elsewhere.
+pub fn follow_outputs(edit makers: Map<Text, Size>, root: Str, id: Size, step: Step) {
+  for file in step.outputs {
+    for place in places.of_output(root, file) { _ = makers.get_or_insert(place, id) }
+  }
 }

@@ -16,13 +16,13 @@ pub fn folder_of(name: Str) -> Str {
 
 fn join(folder: Str, name: Str) -> Text { "{folder.trim_suffix("/")}/{name}" }
 
-// Returns the place of each link that `name` leads through, and last the place where it ends, which
-// needn't exist yet.
+// Returns the file's absolute name as each link on the way is met, and last the place where it
+// ends, which needn't exist yet. If out is a link, out/a is still on the route wherever that leads.
 pub fn route(root: Str, name: Str) -> List<Text> {
-  var links = List<Text>()
+  var names = List<Text>()
   var place: Text = if name.starts_with("/") { "/" } else { root }
   var rest: Text = name
-  while not rest.is_empty() and links.size <= max_links {
+  while not rest.is_empty() and names.size <= max_links {
     (part, after) = rest.cut('/')
     var remaining: Text = after else ""
     if part == ".." {
@@ -30,7 +30,8 @@ pub fn route(root: Str, name: Str) -> List<Text> {
     } else if part is not "" | "." {
       next = join(place, part)
       if link_target(next) is some(target) {
-        links.push(next)
+        below = remaining.split('/').filter(word => word is not "" | ".")
+        names.push(if below.is_empty() { next } else { join(next, below.join("/")) })
         if target.starts_with("/") { place = "/" }
         remaining = "{target}/{remaining}"
       } else {
@@ -41,13 +42,12 @@ pub fn route(root: Str, name: Str) -> List<Text> {
     rest = remaining
   }
 
-  links + [place]
+  names + [place]
 }
 
-// An output may itself be a link, so its own name isn't followed.
-pub fn of_output(root: Str, name: Str) -> Text {
-  folder = route(root, folder_of(name)).last() else panic("a route has an end")
-  join(folder, name.cut_last('/').1 else name)
+// The route to an output. It may itself be a link, so its own name isn't followed.
+pub fn of_output(root: Str, name: Str) -> List<Text> {
+  route(root, folder_of(name)).map(folder => join(folder, name.cut_last('/').1 else name))
 }
 
 // If a place can't be looked at, nor can the file be read, and that failure is the one reported.
@@ -56,13 +56,18 @@ fn link_target(place: Str) -> Text? {
   system.decode_file_name(target)
 }
 
-// Whether what's at the place may have changed since `time`. If nothing is there, only a folder
-// above it can show that nothing was removed.
-pub fn may_have_changed(place: Str, time: system.FileTime) -> Bool {
-  var nearest = place
+// Whether what's at the absolute `name`, or a link above it, may have changed since `time`. If
+// nothing is there, only the nearest folder above it can show that nothing was removed.
+pub fn may_have_changed(name: Str, time: system.FileTime) -> Bool {
+  var at = name, is_nearest = true
   loop {
-    found = file_details.metadata(path(nearest), follow: false) catch _ { return true }
-    if found is some(entry) { return entry.changed >= time }
-    nearest = folder_of(nearest)
+    found = file_details.metadata(path(at), follow: false) catch _ { return true }
+    if found is some(entry) {
+      if entry.changed >= time and (is_nearest or entry.kind is not :folder) { return true }
+      is_nearest = false
+    }
+
+    if at == "/" { return false }
+    at = folder_of(at)
   }
 }

@@ -7,14 +7,14 @@ test "every spelling of a file that's yet to be made leads to one place" {
   expect route("/here", name) == ["/here/gen/a.h"]
 }
 
-test "a route lists the links on the way, and .. applies to where a link leads" {
+test "a route has a name for each link on the way, and .. applies to where a link leads" {
   io.make_folders("out/gen")
   file_details.make_symlink("out/gen", "include")
   file_details.make_symlink("/here/include/a.h", "a.h")
-  expect route("/here", "a.h") == ["/here/a.h", "/here/include", "/here/out/gen/a.h"]
-  expect route("/here", "include/../b") == ["/here/include", "/here/out/b"]
-  expect of_output("/here", "include/a.h") == "/here/out/gen/a.h"
-  expect of_output("/here", "a.h") == "/here/a.h"
+  expect route("/here", "a.h") == ["/here/a.h", "/here/include/a.h", "/here/out/gen/a.h"]
+  expect route("/here", "include/../b") == ["/here/include/../b", "/here/out/b"]
+  expect of_output("/here", "include/a.h") == ["/here/include/a.h", "/here/out/gen/a.h"]
+  expect of_output("/here", "a.h") == ["/here/a.h"]
 }
 
 test "a loop of links comes to an end" {

@@ -76,6 +76,7 @@ fn Builder.prepare(edit self, id: Size, cause: Cause, facts: Facts) {
   var before = Map<Text, Look>()
   for file, _ in facts.inputs { before[file] = @viewer.look(file) }
   @stories[id].runs.push(cause)
+  makers.follow_outputs(edit @makers, @viewer.root, id, @steps[id])
   clear_outputs(@steps[id]) catch e {
     if e.reason is :canceled { fail e }
     return @settle(id, :failed(:not_run(e.unquoted())))
