@@ -90,3 +90,48 @@ test "a folder's link that's changed during the run that first reports a file in
     expect read_file("result") == "release"
   })
 }
+
+test "a step that reads through its own link waits for the maker of the next link" with scenarios {
+  reader = step("use", "link middle alias; include alias; write result", "", "alias result")
+  in_empty_project(() => {
+    for version in ["one", "two"] {
+      write_file(version, version)
+      declare([reader, step("pick", "link {version} middle", "", "middle")])
+      _ = build("-j 1")
+      expect read_file("result") == version
+    }
+  })
+}
+
+test "a link to a step's own output is an input, which the user may replace" with scenarios {
+  reader = step("use", "say usual; write usual; include config; write result", "", "usual result")
+  in_empty_project(() => {
+    for change in ["link usual config", "remove config; say mine; write config"] {
+      declare([step("user", change, "", "")])
+      _ = build()
+      declare([reader])
+      _ = build()
+    }
+
+    expect read_file("result") == "mine"
+  })
+}
+
+test "a reported name that comes to lead through the step's own link still waits" with scenarios {
+  steps = [
+    step("use", "link h alias; include name; write result", "", "alias result"),
+    step("gen", "read source; write h", "source", "h"),
+  ]
+
+  in_empty_project(() => {
+    for file in ["source", "h", "name"] { write_file(file, "one") }
+    declare(steps)
+    _ = build("-j 1")
+    declare([step("user", "remove name; link alias name", "", "")])
+    _ = build()
+    write_file("source", "two")
+    declare(steps)
+    _ = build("-j 1")
+    expect read_file("result") == "two"
+  })
+}
