@@ -7,14 +7,15 @@ spec fn Builder.is_on_route(self, maker: Int, file: Str) -> Bool {
     and route.any(place => @makers.get(place) is some(found) and found == maker)
 }
 
-// Each step that makes the file is current, or else the step `id` makes it and only reported it.
+// Each step on the file's route is current, apart from the step `id` if it only reported the file.
 spec fn Builder.may_look_at(self, id: Int, file: Str, is_declared: Bool) -> Bool {
   @viewer.routes.get(file) is some(route)
-    and (route.all(place => {
+    and route.all(place => {
       @makers.get(place) is none
         or (@makers.get(place) is some(maker)
-          and @stories.get(maker)?.outcome is some(:built | :up_to_date))
-    }) or (not is_declared and @is_on_route(id, file)))
+          and (@stories.get(maker)?.outcome is some(:built | :up_to_date)
+            or (maker == id and not is_declared)))
+    })
 }
 
 spec fn Builder.is_pending(self, need: Need) -> Bool {

@@ -135,3 +135,85 @@ test "a reported name that comes to lead through the step's own link still waits
     expect read_file("result") == "two"
   })
 }
+
+type Owner = user | other_step | reader
+
+// A step reports file0. Each file is a link to the next, but for the last. A link that's diverted
+// leads to a source of its own instead.
+data Chain {
+  owners: List<Owner>,
+  diverted: List<Bool>,
+  version: Int = 0,  // what the last file holds
+  is_reader_first: Bool,
+}
+
+fn Chain.text(self) -> Text {
+  if @diverted.find(true) is some(at) { "decoy{at}" } else { "{@version}" }
+}
+
+fn Chain.target(self, at: Int) -> Text {
+  if @diverted[at] { "decoy{at}" } else { "file{at + 1}" }
+}
+
+fn Chain.command(self, at: Int) -> Text {
+  if at == @diverted.size { return "say {@version}; write file{at};" }
+  "link {@target(at)} file{at};"
+}
+
+// A step can't link to the reader's output and be read by it too, so the user makes those links.
+fn Chain.owner(self, at: Int) -> Owner {
+  if @owners[at] is :other_step and @owners[at..].has(:reader) { :user } else { @owners[at] }
+}
+
+fn Chain.check_build(self, jobs: Str) {
+  var by_user = "#;", by_reader = "", outputs = "result", steps = List<Step>()
+  for at in 0..@owners.size {
+    write_file("decoy{at}", "decoy{at}")
+    match @owner(at) {
+      :user => by_user += "remove file{at}; {@command(at)}"
+      :other_step => {
+        input = if at < @diverted.size { @target(at) } else { "" }
+        steps.push(step("make{at}", "sleep 1; {@command(at)}", input, "file{at}"))
+      }
+      :reader => {
+        by_reader += @command(at)
+        outputs += " file{at}"
+      }
+    }
+  }
+
+  declare([step("user", "{by_user} fail", "", "")])
+  _ = build(exit_code: 1)  // It fails so that it's never skipped.
+  reader = step("use", "{by_reader} include file0; write result", "", outputs)
+  steps.insert(if @is_reader_first { 0 } else { steps.size }, reader)
+  declare(steps)
+  _ = build(jobs)
+  expect read_file("result") == @text()
+  expect_nothing_to_do()
+}
+
+type Owners = List<Owner> where 1 <= it.size <= 4
+
+test "a step ends up with what its input leads to, whoever makes and changes each link" (
+  owners: Owners,
+  changes: List<u8>,
+  is_reader_first: Bool,
+  is_serial: Bool,
+) with scenarios {
+  set_time_limit(120s)
+  jobs = if is_serial { "-j 1" } else { "-j 3" }
+  in_empty_project(() => {
+    var chain = Chain { owners, diverted: List.filled(owners.size - 1, false), is_reader_first }
+    chain.check_build(jobs)
+    for change in changes {
+      at = Int(change) % owners.size
+      if at < chain.diverted.size {
+        chain.diverted[at] = not chain.diverted[at]
+      } else {
+        chain.version += 1
+      }
+
+      chain.check_build(jobs)
+    }
+  })
+}

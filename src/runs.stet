@@ -209,11 +209,11 @@ spec fn Builder.held_still(self, id: Size, file: Str, content: Content) -> Bool 
     and (if run.before.get(file) is some(before) { @viewer.looks.get(file) == before })
 }
 
-// `files` has the name or the file that it leads to, unless that's an output of the step `id`.
+// `files` has the name, or else everything on its route but the outputs of the step `id`.
 spec fn Builder.is_watched(self, id: Size, name: Text, files: [Text]) -> Bool {
   files.has(name)
-    or (@viewer.routes.get(name)?.last() is some(end)
-      and (files.has(end) or @makers.get(end) == id))
+    or (@viewer.routes.get(name) is some(route)
+      and route.all(place => files.has(place) or @makers.get(place) == id))
 }
 
 fn Builder.attempt_of(edit self, ending: Ending) -> Attempt {
