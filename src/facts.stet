@@ -9,13 +9,12 @@ spec fn Builder.is_on_route(self, maker: Int, file: Str) -> Bool {
 
 // Each step on the file's route is current, apart from the step `id` if it only reported the file.
 spec fn Builder.may_look_at(self, id: Int, file: Str, is_declared: Bool) -> Bool {
-  @viewer.routes.get(file) is some(route)
-    and route.all(place => {
-      @makers.get(place) is none
-        or (@makers.get(place) is some(maker)
-          and (@stories.get(maker)?.outcome is some(:built | :up_to_date)
-            or (maker == id and not is_declared)))
-    })
+  @viewer.routes.get(file) is some(route) and route.all(place => {
+    @makers.get(place) is none
+      or (@makers.get(place) is some(maker)
+        and (@stories.get(maker)?.outcome is some(:built | :up_to_date)
+          or (maker == id and not is_declared)))
+  })
 }
 
 spec fn Builder.is_pending(self, need: Need) -> Bool {
@@ -85,12 +84,14 @@ fn Builder.need_for(edit self, id: Size, file: Text, is_declared: Bool) -> Need?
     @may_look_at(id, file, is_declared)
   }
 
-  maker = try @maker_of(file)
-  if @stories[maker].is_current() { return none }
-
-  // A file that the step once reported may have become its own output, and that's no cycle.
-  if maker == id and not is_declared { return none }
+  // A reported name may lead through the step's own output, and that's no cycle.
+  found = if is_declared { @makers_on_route(file) } else { @other_makers(id, file) }
+  maker = try found.first_where(maker => not @stories[maker].is_current())
   Need { file, maker, is_declared }
+}
+
+fn Builder.other_makers(edit self, id: Size, file: Str) -> List<Size> {
+  @makers_on_route(file).filter(maker => maker != id)
 }
 
 fn Builder.makers_on_route(edit self, file: Str) -> List<Size> {

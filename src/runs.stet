@@ -48,7 +48,7 @@ fn Builder.early_read(edit self, id: Size, facts: Facts) -> Cause? {
   attempt = try facts.attempt
   for file, content in facts.inputs {
     if attempt.trace.has_read(file, content) { continue }
-    maker = @makers_on_route(file).first_where(maker => @has_run_since(maker, id)) else continue
+    maker = @other_makers(id, file).first_where(maker => @has_run_since(maker, id)) else continue
     return :read_too_early(file, @steps[maker].name, @has_run_after(maker, id))
   }
 
@@ -199,14 +199,19 @@ fn Builder.record(edit self, endings: [Ending]) {
   @journal.add(entries)
 }
 
-// The file has this content now, no step has been making it since the run of `id` began, and if it
-// was a known input, it looks just as it did before that run.
+// The file has this content now, and no other step has been making it since the run of `id` began.
+// If it was a known input, it looks just as it did before, unless it leads through that run's
+// output.
 spec fn Builder.held_still(self, id: Size, file: Str, content: Content) -> Bool {
   @viewer.has_seen(file, content)
     and @viewer.routes.get(file) is some(route)
-    and route.all(place => not (@makers.get(place) is some(maker) and @has_run_since(maker, id)))
+    and route.all(
+      place => not (@makers.get(place) is some(maker) and maker != id and @has_run_since(maker, id))
+    )
     and @runs.get(id) is some(run)
-    and (if run.before.get(file) is some(before) { @viewer.looks.get(file) == before })
+    and (if run.before.get(file) is some(before) and not @is_on_route(id, file) {
+      @viewer.looks.get(file) == before
+    })
 }
 
 // `files` has the name, or else everything on its route but the outputs of the step `id`.
@@ -298,8 +303,8 @@ fn Builder.attempt_of(edit self, ending: Ending) -> Attempt {
   Attempt { trace, failure }
 }
 
-// A step may read back its own output, and that's no input. But if the output is a link, what it
-// leads to is one.
+// A step may read back its own output, and that's no input. But a link that leads to the output is
+// one, and so is all that the output leads to.
 fn Builder.files_to_watch(edit self, id: Size, reported: [Text]) -> List<Text> {
   claim identical(self, Builder { ..old self, viewer: @viewer }) and @viewer.remembers(old @viewer)
   claim every name in reported { @is_watched(id, name, result) }
@@ -309,8 +314,7 @@ fn Builder.files_to_watch(edit self, id: Size, reported: [Text]) -> List<Text> {
     invariant every done in reported[..at] { @is_watched(id, done, files) }
 
     if @makers_on_route(name).has(id) {
-      end = @viewer.route(name).last() else panic("a route has an end")
-      if @makers.get(end) != id { files.push(end) }
+      files.append(@viewer.route(name).filter(place => @makers.get(place) != id))
     } else {
       files.push(name)
     }
@@ -325,14 +329,17 @@ fn Builder.content_read(edit self, id: Size, file: Str) -> Content {
   claim identical(self, Builder { ..old self, viewer: @viewer }) and @viewer.remembers(old @viewer)
   claim if succeeds { result is :unsteady or @held_still(id, file, result) }
 
-  if @makers_on_route(file).any(maker => @has_run_since(maker, id)) { return :unsteady }
+  if @other_makers(id, file).any(maker => @has_run_since(maker, id)) { return :unsteady }
 
   after = @viewer.look(file)
-  held_still = if @runs[id].before.get(file) is some(before) {
+  route = @viewer.route(file)
+  own_output = route.find_where(place => @makers.get(place) == id)
+  held_still = if @runs[id].before.get(file) is some(before) and own_output is none {
     before == after
   } else {
+    // What comes after the step's own output is watched under its own name.
     began = @runs[id].began else panic("only a command that was started can end")
-    not @viewer.route(file).any(place => places.may_have_changed(place, began))
+    not route[..own_output else route.size].any(place => places.may_have_changed(place, began))
   }
 
   if held_still { after.content } else { :unsteady }
