@@ -217,3 +217,15 @@ test "a step ends up with what its input leads to, whoever makes and changes eac
     }
   })
 }
+
+test "a step that only links to another's output doesn't fail while that's being made"
+    with scenarios {
+  in_empty_project(() => {
+    declare([
+      step("library", "sleep 1; say one; write lib.1", "", "lib.1"),
+      step("alias", "link lib.1 lib", "", "lib"),
+    ])
+    _ = build()
+    expect read_file("lib") == "one"
+  })
+}
