@@ -145,6 +145,7 @@ data Chain {
   diverted: List<Bool>,
   version: Int = 0,  // what the last file holds
   is_reader_first: Bool,
+  declares_targets: Bool,  // A step that makes a link has its target as an input.
 }
 
 fn Chain.text(self) -> Text {
@@ -172,7 +173,7 @@ fn Chain.check_build(self, jobs: Str) {
     match @owner(at) {
       :user => by_user += "remove file{at}; {@command(at)}"
       :other_step => {
-        input = if at < @diverted.size { @target(at) } else { "" }
+        input = if @declares_targets and at < @diverted.size { @target(at) } else { "" }
         steps.push(step("make{at}", "sleep 1; {@command(at)}", input, "file{at}"))
       }
       :reader => {
@@ -198,12 +199,14 @@ test "a step ends up with what its input leads to, whoever makes and changes eac
   owners: Owners,
   changes: List<u8>,
   is_reader_first: Bool,
+  declares_targets: Bool,
   is_serial: Bool,
 ) with scenarios {
   set_time_limit(120s)
   jobs = if is_serial { "-j 1" } else { "-j 3" }
   in_empty_project(() => {
-    var chain = Chain { owners, diverted: List.filled(owners.size - 1, false), is_reader_first }
+    diverted = List.filled(owners.size - 1, false)
+    var chain = Chain { owners, diverted, is_reader_first, declares_targets }
     chain.check_build(jobs)
     for change in changes {
       at = Int(change) % owners.size
