@@ -227,8 +227,9 @@ test "a step that only links to another's output doesn't fail while that's being
     declare([
       step("library", "sleep 1; say one; write lib.1", "", "lib.1"),
       step("alias", "link lib.1 lib", "", "lib"),
+      step("use", "read lib; write result", "lib", "result"),
     ])
     _ = build()
-    expect read_file("lib") == "one"
+    expect read_file("result") == "one"
   })
 }

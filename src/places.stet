@@ -16,6 +16,9 @@ pub fn folder_of(name: Str) -> Str {
 
 fn join(folder: Str, name: Str) -> Text { "{folder.trim_suffix("/")}/{name}" }
 
+// Names the place from the project's folder, if it's in there.
+pub fn shorten(root: Str, place: Str) -> Text { place.strip_prefix(join(root, "")) else place }
+
 // Returns the file's absolute name as each link on the way is met, and last the place where it
 // ends, which needn't exist yet. If out is a link, out/a is still on the route wherever that leads.
 pub fn route(root: Str, name: Str) -> List<Text> {

@@ -274,7 +274,7 @@ fn Builder.attempt_of(edit self, ending: Ending) -> Attempt {
     return Attempt { trace, failure: failure else :unreadable("its report", "{e}") }
   }
 
-  watched = @files_to_watch(id, reported)
+  watched = @files_to_watch(id, reported) + @linked_outputs(id)
   for at, file in watched {
     invariant every name in step.inputs { trace.inputs.has(name) }
     invariant every name, content in trace.inputs {
@@ -317,6 +317,23 @@ fn Builder.files_to_watch(edit self, id: Size, reported: [Text]) -> List<Text> {
       files.append(@viewer.route(name).filter(place => @makers.get(place) != id))
     } else {
       files.push(name)
+    }
+  }
+
+  files
+}
+
+// The other steps' outputs that this one's are links to. They count as read, since a link is judged
+// by what it leads to.
+fn Builder.linked_outputs(edit self, id: Size) -> List<Text> {
+  claim identical(self, Builder { ..old self, viewer: @viewer }) and @viewer.remembers(old @viewer)
+
+  var files = List<Text>()
+  for output in @steps[id].outputs {
+    for place in @viewer.route(output) {
+      if @makers.get(place) is some(maker) and maker != id {
+        files.push(places.shorten(@viewer.root, place))
+      }
     }
   }
 
