@@ -16,8 +16,14 @@ pub fn folder_of(name: Str) -> Str {
 
 fn join(folder: Str, name: Str) -> Text { "{folder.trim_suffix("/")}/{name}" }
 
-// Names the place from the project's folder, if it's in there.
-pub fn shorten(root: Str, place: Str) -> Text { place.strip_prefix(join(root, "")) else place }
+// Spells an absolute name from the project's folder, if that's how it begins.
+pub fn relative(root: Str, name: Str) -> Text? {
+  var rest = try name.strip_prefix(join(root, ""))
+  while rest.starts_with("/") { rest = rest[1..] }
+  rest
+}
+
+pub fn shorten(root: Str, place: Str) -> Text { relative(root, place) else place }
 
 // Returns the file's absolute name as each link on the way is met, and last the place where it
 // ends, which needn't exist yet. If out is a link, out/a is still on the route wherever that leads.

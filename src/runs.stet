@@ -218,7 +218,9 @@ spec fn Builder.held_still(self, id: Size, file: Str, content: Content) -> Bool 
 spec fn Builder.is_watched(self, id: Size, name: Text, files: [Text]) -> Bool {
   files.has(name)
     or (@viewer.routes.get(name) is some(route)
-      and route.all(place => files.has(place) or @makers.get(place) == id))
+      and route.all(
+        place => files.has(places.shorten(@viewer.root, place)) or @makers.get(place) == id
+      ))
 }
 
 fn Builder.attempt_of(edit self, ending: Ending) -> Attempt {
@@ -303,8 +305,6 @@ fn Builder.attempt_of(edit self, ending: Ending) -> Attempt {
   Attempt { trace, failure }
 }
 
-// A step may read back its own output, and that's no input. But a link that leads to the output is
-// one, and so is all that the output leads to.
 fn Builder.files_to_watch(edit self, id: Size, reported: [Text]) -> List<Text> {
   claim identical(self, Builder { ..old self, viewer: @viewer }) and @viewer.remembers(old @viewer)
   claim every name in reported { @is_watched(id, name, result) }
@@ -313,14 +313,31 @@ fn Builder.files_to_watch(edit self, id: Size, reported: [Text]) -> List<Text> {
   for at, name in reported {
     invariant every done in reported[..at] { @is_watched(id, done, files) }
 
-    if @makers_on_route(name).has(id) {
-      files.append(@viewer.route(name).filter(place => @makers.get(place) != id))
-    } else {
-      files.push(name)
-    }
+    files.append(@stand_ins(id, name))
   }
 
   files
+}
+
+// The names to watch for one that the step `id` reported.
+fn Builder.stand_ins(edit self, id: Size, name: Text) -> List<Text> {
+  claim identical(self, Builder { ..old self, viewer: @viewer }) and @viewer.remembers(old @viewer)
+  claim @is_watched(id, name, result)
+
+  // A step may read back its own output, and that's no input. But a link that leads to the output
+  // is one, and so is all that the output leads to.
+  route = @viewer.route(name)
+  others = route.filter(place => @makers.get(place) != id)
+  if others.size < route.size {
+    return others.map(place => places.shorten(@viewer.root, place))
+  }
+
+  if not name.starts_with("/") { return [name] }
+
+  // An absolute name may have come from $PWD, and then a copy of the project reads its own file
+  // instead. Nothing shows whether it did, so the file is watched under both names.
+  twins = ([name] + route).filter_map(place => places.relative(@viewer.root, place))
+  [name] + twins.first_items(1)
 }
 
 // The other steps' outputs that this one's are links to. They count as read, since a link is judged
