@@ -233,3 +233,17 @@ test "a step that only links to another's output doesn't fail while that's being
     expect read_file("result") == "one"
   })
 }
+
+test "a folder that's swapped during the run that first reports a file in it is noticed"
+    with scenarios {
+  in_empty_project(() => {
+    write_file("include/a", "old")
+    write_file("next/a", "new")
+    declare([
+      step("use", "include include/a; sleep 2; write result", "", "result"),
+      step("editor", "sleep 1; rename include last; rename next include", "", ""),
+    ])
+    _ = build()
+    expect read_file("result") == "new"
+  })
+}
