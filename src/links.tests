@@ -247,3 +247,48 @@ test "a folder that's swapped during the run that first reports a file in it is 
     expect read_file("result") == "new"
   })
 }
+
+type Depth = Int where 1 <= it <= 4
+type Swap = by_rename | by_link
+
+test "a step ends up with the new file, whichever part of its name is replaced while it runs" (
+  depth: Depth,
+  swap: Swap,
+  is_declared: Bool,
+  is_through_link: Bool,
+) with scenarios {
+  parts = ["a", "b", "c", "file"]
+  replaced = parts[..depth].join("/")
+  name = if is_through_link { "alias" } else { "a/b/c/file" }
+  replace = match swap {
+    :by_rename => "rename next/{replaced} {replaced}"
+    :by_link => "link /here/next/{replaced} {replaced}"
+  }
+
+  in_empty_project(() => {
+    write_file("a/b/c/file", "old")
+    write_file("next/a/b/c/file", "new")
+    declare([step("user", "link a/b/c/file alias", "", "")])
+    _ = build()
+    declare([
+      step(
+        "use",
+        "include {name}; sleep 2; write result",
+        if is_declared { name } else { "" },
+        "result",
+      ),
+      step("editor", "sleep 1; rename {replaced} last; {replace}", "", ""),
+    ])
+    _ = build()
+    expect read_file("result") == "new"
+    expect_nothing_to_do()
+  })
+}
+
+test "new files in the folders above a reported file don't make its step run twice" with scenarios {
+  in_empty_project(() => {
+    write_file("a/b/file", "one")
+    declare([step("use", "include a/b/file; write x; write a/x; write a/b/x", "", "x a/x a/b/x")])
+    expect build() == ["ran use: it had no earlier success"]
+  })
+}
