@@ -65,14 +65,16 @@ fn link_target(place: Str) -> Text? {
   system.decode_file_name(target)
 }
 
-// Whether what's at the absolute `name`, or a link above it, may have changed since `time`. If
-// nothing is there, only the nearest folder above it can show that nothing was removed.
+// Whether what's at the absolute `name` has been changed or replaced since `time`, as far as times
+// show. If nothing is there, only the nearest folder above it can show that nothing was removed.
 pub fn may_have_changed(name: Str, time: system.FileTime) -> Bool {
   var at = name, is_nearest = true
   loop {
     found = file_details.metadata(path(at), follow: false) catch _ { return true }
     if found is some(entry) {
-      if entry.changed >= time and (is_nearest or entry.kind is not :folder) { return true }
+      // A file that comes or goes sets both of a folder's times. Renaming the folder sets just one.
+      is_refilled = entry.kind is :folder and entry.modified >= time
+      if entry.changed >= time and (is_nearest or not is_refilled) { return true }
       is_nearest = false
     }
 
