@@ -1,5 +1,5 @@
 // Builds whose files are reached through links, which the user or the steps make and change.
-import server/scenarios { read_file, write_file }
+import server/scenarios { read_file, run_command, write_file }
 import ./main
 import ./plan { Step }
 import ./project { build, declare, step }
@@ -290,5 +290,14 @@ test "new files in the folders above a reported file don't make its step run twi
     write_file("a/b/file", "one")
     declare([step("use", "include a/b/file; write x; write a/x; write a/b/x", "", "x a/x a/b/x")])
     expect build() == ["ran use: it had no earlier success"]
+  })
+}
+
+test "a build file that's a link can't be an output" with scenarios {
+  in_empty_project(() => {
+    declare([step("user", "link build.json plan.json", "", "")])
+    _ = build()
+    declare([step("a", "fail", "", "plan.json")])
+    expect run_command("plan.json").exit_code == 2
   })
 }
