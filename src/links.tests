@@ -293,11 +293,15 @@ test "new files in the folders above a reported file don't make its step run twi
   })
 }
 
-test "a build file that's a link can't be an output" with scenarios {
+test "no output can be on the way to the build file" with scenarios {
+  output =
+    each("plan.json", "top", "top/middle.json", "middle.json", "build.json", "top/build.json")
   in_empty_project(() => {
-    declare([step("user", "link build.json plan.json", "", "")])
+    links = "link /here top; link top/middle.json plan.json; link build.json middle.json"
+    declare([step("user", links, "", "")])
     _ = build()
-    declare([step("a", "fail", "", "plan.json")])
-    expect run_command("plan.json").exit_code == 2
+    declare([step("a", "fail", "", output)])
+    refused = run_command("plan.json")
+    expect refused.exit_code == 2 and refused.stderr.contains("which the builder itself uses")
   })
 }
