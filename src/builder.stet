@@ -39,7 +39,7 @@ fn state_file(name: Str) -> Path { places.path("{state_folder}/{name}") }
 
 pub fn Builder.new(build_file: Str, take steps: List<Step>, jobs: Jobs) -> Builder {
   var files = Viewer.new(state_file("clock"))
-  reserved = files.route(build_file).last_items(1) + files.route(state_folder)
+  reserved = files.route(build_file) + files.route(state_folder)
   by_place = makers.by_place(files.root, steps, reserved)
   io.make_folders(state_file("reports"))
   lock = commands.take_lock(state_file("lock"))

@@ -15,14 +15,16 @@ pub BadOutput is Shown {
   }
 }
 
-// Returns the step that makes each output, by every name on its route. No output may be at or below
-// a reserved place.
+fn is_within(place: Str, top: Str) -> Bool { place == top or place.starts_with("{top}/") }
+
+// Returns the step that makes each output, by every name on its route. No output may be at, above
+// or below a reserved place.
 pub fn by_place(root: Str, steps: [Step], reserved: [Text]) -> Map<Text, Size> {
   var makers = Map<Text, Size>()
   for id, step in steps {
     for file in step.outputs {
       for place in places.of_output(root, file) {
-        if reserved.any(top => place == top or place.starts_with("{top}/")) {
+        if reserved.any(top => is_within(place, top) or is_within(top, place)) {
           fail BadOutput.reserved(file, step.name)
         }
 
