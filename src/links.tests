@@ -305,3 +305,28 @@ test "no output can be on the way to the build file" with scenarios {
     expect refused.exit_code == 2 and refused.stderr.contains("which the builder itself uses")
   })
 }
+
+test "steps that wait for each other aren't blocked if a link has since broken their cycle"
+    with scenarios {
+  reader = step("a", "include alias; write a", "", "a")
+  in_empty_project(() => {
+    declare([step("user", "link b alias", "", "")])
+    _ = build()
+    declare([
+      reader,
+      step("b", "write b", "", "b"),
+      step("c", "include d; write c", "", "c"),
+      step("d", "write d", "", "d"),
+    ])
+    _ = build()
+    declare([
+      reader,
+      step("b", "read a; write b", "a", "b"),
+      step("c", "say new; write c", "", "c"),
+      step("d", "write d", "c", "d"),
+      step("editor", "sleep 1; remove alias; link c alias", "", ""),
+    ])
+    _ = build()
+    expect read_file("b") == "new"
+  })
+}

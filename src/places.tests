@@ -21,3 +21,12 @@ test "a loop of links comes to an end" {
   file_details.make_symlink("loop", "loop")
   expect route("/here", "loop").has("/here/loop")
 }
+
+test "a file that can't be looked at may have changed" {
+  io.make_folders("locked")
+  io.save("locked/a", "")
+  later = system.FileTime { seconds: 1 << 40, subsecond_nanos: 0 }
+  expect not may_have_changed("/here/locked/a", later)
+  file_details.chmod("locked", 0)
+  expect may_have_changed("/here/locked/a", later)
+}
