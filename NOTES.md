@@ -7,12 +7,26 @@
 - **Does the environment count as an input?** We say no. A change of variables or of compiler reruns
   nothing, unless it's in the command or in a declared or reported file.
 - **How far does rule 3 reach for an edit during a run?** The builder doesn't see a command's reads, so
-  it goes by contents and file times. It misses a known input that's changed and then put back with its
-  old time, a known missing one that appears and is removed again, and a folder that's swapped above a
-  file during the run that first reports it. An edit after a step has settled is left to the next build.
+  it goes by contents and file times. An edit after a step has settled is left to the next build. Three
+  kinds of edit are missed, and the wrong output then stays until the step has another reason to run:
+  - A known input, or a link to it, is changed and put back, and the file keeps its old time, as when
+    it's moved away and back.
+  - A known missing input appears and is removed again.
+  - A folder above a file is swapped during the run that first reports it, and files also come or go in
+    the new folder.
+
+  To the builder these look just like a `chmod` of an input, or an output written in the same folder.
+  The alternative is to run all such steps twice, which goes against rule 1.
 - **A step is taken out of the build file. What are the outputs that it left?** We say sources, like any
-  file that no step makes, even if the step had been interrupted. So other steps may read them, and
-  rules 2 and 4 don't reach them until the step is put back.
+  file that no step makes, even if the step had been interrupted. So other steps may read a half-written
+  one, and rules 2 and 4 don't reach it until the step is put back. The alternative is to remove such
+  files or block their readers, but the user may have written them by hand since.
+- **A step links an output's folder elsewhere. When is the output known by its new name?** Say that out/
+  is sent to release/. Steps that need out/a always wait for its maker. One that needs release/a only
+  waits once that maker has started, so it may use an old file, against rules 4 and 5, until the next
+  build. The alternative is to look at every output's folder after each command, which slows big builds.
+- **May a step report a folder or a device, such as /dev/null?** We say no, and the step fails, since
+  only files are compared. The alternative is to ignore them, and so to miss a new file in a folder.
 
 ## Rules that must always hold
 1. A step whose command and inputs are byte for byte the same as at its last success, with its
@@ -27,7 +41,10 @@
 - A step is known by its name, so a renamed one runs again. One that's taken out and put back doesn't.
 - File names are relative to the folder that the builder is run in, wherever the build file is.
 - An output's name is relative and has no `..`, though its folder may be a link. It can't be the build
-  file, be in .rebuild/, or belong to two steps. An unknown field in the build file is refused too.
+  file or on the way to it, be in .rebuild/, or belong to two steps. An unknown field in the build file
+  is refused too.
+- An output that's a link is judged by the file that it leads to, so it can't lead to a folder or to
+  nothing. If another step makes that file, it's an input, as if it had been reported.
 - Adding or dropping a declared input reruns the step, unless the step also reported that file.
 - A file's permissions and times aren't part of its content.
 - After a failure, the steps that don't need the failed one carry on. What it wrote stays, to look at.
@@ -37,7 +54,10 @@
   So does one that's stopped for using the terminal, or that leaves a process running.
 - A missing declared input blocks its step, even if it was made and then removed in this build. A
   missing reported one doesn't, and the step runs again when it appears.
-- A step's report of its own output is ignored. If that output is a link, what it leads to is an input.
+- A step's report of its own output is ignored. A link that the name passes through on the way to that
+  output is an input, and if the output is a link, so is all that it leads to.
+- A project file that's reported by an absolute name is watched by its relative name too. So in a copy of
+  the project, the step runs again if the file changes in either the copy or the original.
 - A step that newly reports a file whose maker ran at the same time always runs again, since nothing
   shows when it read the file.
 - A step that newly reports a missing file runs a second time if that file's folder changed during the
