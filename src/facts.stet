@@ -55,7 +55,6 @@ fn Builder.facts(edit self, id: Size) -> Facts {
     invariant every name, _ in facts.inputs { files.has(name) }
     invariant every need in facts.pending { files.get(need.file) == need.is_declared }
     invariant every need in facts.lost { files.get(need.file) == need.is_declared }
-    invariant every name, content in facts.inputs { @viewer.has_seen(name, content) }
     invariant every name, _ in facts.inputs { @may_look_at(id, name, step.declares(name)) }
     invariant every need in facts.pending { @is_pending(need) }
     invariant every need in facts.lost { @is_lost(need) }

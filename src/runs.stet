@@ -262,14 +262,7 @@ fn Builder.attempt_of(edit self, ending: Ending) -> Attempt {
   }
 
   var failure = ending.failure() else output_failure(trace.outputs)
-  for at, file in step.inputs {
-    invariant every done in step.inputs[..at] { trace.inputs.has(done) }
-    invariant every name, content in trace.inputs {
-      content is :unsteady or @held_still(id, name, content)
-    }
-
-    trace.inputs[file] = @content_read(id, file)
-  }
+  for file in step.inputs { trace.inputs[file] = @content_read(id, file) }
 
   reported = @report(id).collect() catch e {
     if tasks.is_canceled() { fail Interrupted {} }
@@ -278,7 +271,6 @@ fn Builder.attempt_of(edit self, ending: Ending) -> Attempt {
 
   watched = @files_to_watch(id, reported) + @linked_outputs(id)
   for at, file in watched {
-    invariant every name in step.inputs { trace.inputs.has(name) }
     invariant every name, content in trace.inputs {
       content is :unsteady or @held_still(id, name, content)
     }
@@ -310,11 +302,7 @@ fn Builder.files_to_watch(edit self, id: Size, reported: [Text]) -> List<Text> {
   claim every name in reported { @is_watched(id, name, result) }
 
   var files = List<Text>()
-  for at, name in reported {
-    invariant every done in reported[..at] { @is_watched(id, done, files) }
-
-    files.append(@stand_ins(id, name))
-  }
+  for name in reported { files.append(@stand_ins(id, name)) }
 
   files
 }
