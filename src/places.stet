@@ -68,6 +68,8 @@ fn link_target(place: Str) -> Text? {
 // Whether what's at the absolute `name` has been changed or replaced since `time`, as far as times
 // show. If nothing is there, only the nearest folder above it can show that nothing was removed.
 pub fn may_have_changed(name: Str, time: system.FileTime) -> Bool {
+  require name.starts_with("/")
+
   var at = name, is_nearest = true
   loop {
     found = file_details.metadata(path(at), follow: false) catch _ { return true }
