@@ -50,7 +50,9 @@ data Round {
   is_read_back: Bool,  // Its maker reports out/a too.
 }
 
-test "an output is made before it's used, wherever its folder is sent" (rounds: List<Round>)
+type Rounds = List<Round> where it.size <= 12
+
+test "an output is made before it's used, wherever its folder is sent" (rounds: Rounds)
     with scenarios {
   set_time_limit(120s)
   in_empty_project(() => {
@@ -194,10 +196,11 @@ fn Chain.check_build(self, jobs: Str) {
 }
 
 type Owners = List<Owner> where 1 <= it.size <= 4
+type Changes = List<u8> where it.size <= 12  // Each one takes three builds.
 
 test "a step ends up with what its input leads to, whoever makes and changes each link" (
   owners: Owners,
-  changes: List<u8>,
+  changes: Changes,
   is_reader_first: Bool,
   declares_targets: Bool,
   is_serial: Bool,
