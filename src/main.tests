@@ -377,3 +377,13 @@ test "a depfile reports inputs too, and one that isn't understood fails its step
     },
   )
 }
+
+test "a depfile needs no space after its colon" with scenarios {
+  with_project([step("c", "depfile a.o:a.c x:y.h; write a.o", "", "a.o")], () => {
+    for file in ["a.c", "x:y.h"] { write_file(file, "one") }
+    expect build() == ["ran c: it had no earlier success"]
+    file = each("a.c", "x:y.h")
+    write_file(file, "two")
+    expect build() == ["ran c: input {file} changed"]
+  })
+}
