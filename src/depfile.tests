@@ -30,3 +30,57 @@ test "no mix of escapes gives an empty name" (pieces: List<Piece>) {
 
   expect names.all(name => not name.is_empty())
 }
+
+// Each name, and how a rule spells it.
+table Name | meant: Str | written: Str {
+  plain    | "a.c"      | "a.c"
+  accented | "é.h"      | "é.h"
+  spaced   | "my a.h"   | `my\ a.h`
+  hashed   | "#1.h"     | `\#1.h`
+  dollar   | "$x.h"     | "$$x.h"
+  colon    | "x:y.h"    | "x:y.h"
+}
+
+table Targets   | written: Str {
+  one           | "a.o"
+  two           | "a.o a.d"
+  escaped_space | `my\ a.o`
+  escaped_colon | `a\:b.o`
+  backslash     | `a\\`
+}
+
+table Gap   | written: Str {
+  nothing   | ""
+  space     | " "
+  tab       | "\t"
+  continued | "\\\n"
+}
+
+data Rule {
+  targets: Targets,
+  before: Gap,
+  is_double_colon: Bool,
+  after: Gap,
+  names: List<Name>,
+  has_comment: Bool,
+}
+
+fn Rule.line(self) -> Text {
+  colon = if @is_double_colon { "::" } else { ":" }
+  names = @names.map(name => name.written).join(" ")
+  comment = if @has_comment { " # see: this" } else { "" }
+  "{@targets.written}{@before.written}{colon}{@after.written}{names}{comment}\n"
+}
+
+test "every rule gives just its prerequisites, however it's spaced" (rules: List<Rule>) {
+  expect prerequisites(rules.map(rule => rule.line()).join(""))
+    == rules.flat_map(rule => rule.names.map(name => Text(name.meant)))
+}
+
+test "a word that ends in a colon ends the targets, even after another colon" {
+  expect prerequisites("x:y.o: a.c\nC:/b.o : b.c\n").join("|") == "a.c|b.c"
+}
+
+test "a colon that's escaped or in a comment doesn't make a rule" {
+  expect prerequisites(each(`a.o\:a.c`, "a.c #x:y")) fails NotARule {}
+}
