@@ -10,13 +10,34 @@ pub NotARule is Shown {
 pub fn prerequisites(text: Str) -> List<Text> {
   var names = List<Text>()
   for line in text.replace("\\\r\n", " ").replace("\\\n", " ").lines() {
-    words = split_words(line)
-    if words.is_empty() { continue }
-    last_target = words.find_where(word => word.ends_with(":")) else fail NotARule {}
-    names.extend(words[last_target + 1..])
+    found = after_targets(line) else after_targets(with_space_after_colon(line))
+    names.append(found else fail NotARule {})
   }
 
   names
+}
+
+// Returns none if the line has words, but none that ends in a colon.
+fn after_targets(line: Str) -> List<Text>? {
+  words = split_words(line)
+  if words.is_empty() { return words }
+  last_target = try words.find_where(word => word.ends_with(":"))
+  copy words[last_target + 1..]
+}
+
+// Ends a word at the first unescaped colon, so that "a.o:a.c" becomes "a.o: a.c".
+fn with_space_after_colon(line: Str) -> Text {
+  var is_escaped = false
+  for at, byte in line.bytes {
+    if byte == ':' and not is_escaped {
+      end = line.skip(at, ":")  // Some rules have two.
+      return "{line[..end]} {line[end..]}"
+    }
+
+    is_escaped = byte == '\\' and not is_escaped
+  }
+
+  line
 }
 
 fn split_words(line: Str) -> List<Text> {
