@@ -387,3 +387,13 @@ test "a depfile needs no space after its colon" with scenarios {
     expect build() == ["ran c: input {file} changed"]
   })
 }
+
+test "an edit is seen in a header whose name has a backslash before a colon" with scenarios {
+  with_project([step("c", `depfile a.o: a\:b.h; read a\:b.h; write out/a`, "", "out/a")], () => {
+    write_file(`a\:b.h`, "one")
+    _ = build()
+    write_file(`a\:b.h`, "two")
+    expect build() == [`ran c: input a\:b.h changed`]
+    expect read_file("out/a") == "two"
+  })
+}
