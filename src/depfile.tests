@@ -84,3 +84,33 @@ test "a word that ends in a colon ends the targets, even after another colon" {
 test "a colon that's escaped or in a comment doesn't make a rule" {
   expect prerequisites(each(`a.o\:a.c`, "a.c #x:y")) fails NotARule {}
 }
+
+// Spells a name as gcc does. Some other tools escape its colons too.
+fn escape(name: Str, escapes_colons: Bool) -> Text {
+  var written = "", backslashes = 0
+  for char in name.chars {
+    match char {
+      ' ' => written += `\`.repeat(backslashes + 1)
+      '#' => written += `\`
+      ':' if escapes_colons => written += `\`
+      '$' => written += "$"
+      else => {}
+    }
+
+    written.push_char(char)
+    backslashes = if char == '\\' { backslashes + 1 } else { 0 }
+  }
+
+  written
+}
+
+test "the file that a tool meant is watched, whatever is in its name" (
+  names: List<List<Piece>>,
+  escapes_colons: Bool,
+) {
+  // No rule can name a file with a newline.
+  meant = names.map(pieces => pieces.map(piece => piece.text).join("").replace("\n", "") + ".h")
+  written = meant.map(name => escape(name, escapes_colons)).join(" ")
+  found = prerequisites("a.o: {written}")
+  expect meant.all(name => found.has(name))
+}
