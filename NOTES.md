@@ -54,6 +54,7 @@
   So does one that's stopped for using the terminal, or that leaves a process running.
 - A missing declared input blocks its step, even if it was made and then removed in this build. A
   missing reported one doesn't, and the step runs again when it appears.
+- The depfile `a.o::a.c` names a.c, as it does for make.
 - A step's report of its own output is ignored. A link that the name passes through on the way to that
   output is an input, and if the output is a link, so is all that it leads to.
 - A project file that's reported by an absolute name is watched by its relative name too. So in a copy of

@@ -6,20 +6,30 @@ pub NotARule is Shown {
   fn text(self) -> LogLine { "the depfile has a line that isn't a rule" }
 }
 
-// Returns what every rule depends on, whatever its target is.
+// Some tools write \: for a colon. But gcc doesn't, so from it that's part of the name.
+type Colons = escaped | as_written
+
+// Returns what every rule depends on, whatever its target is. A name with \: is given both ways.
 pub fn prerequisites(text: Str) -> List<Text> {
   var names = List<Text>()
   for line in text.replace("\\\r\n", " ").replace("\\\n", " ").lines() {
-    found = after_targets(line) else after_targets(with_space_after_colon(line))
-    names.append(found else fail NotARule {})
+    names.append(read_rule(line, :escaped))
+    if line.contains(`\:`) {
+      names.append(read_rule(line, :as_written).filter(name => name.contains(`\:`)))
+    }
   }
 
   names
 }
 
+fn read_rule(line: Str, colons: Colons) -> List<Text> {
+  found = after_targets(line, colons) else after_targets(with_space_after_colon(line), colons)
+  found else fail NotARule {}
+}
+
 // Returns none if the line has words, but none that ends in a colon.
-fn after_targets(line: Str) -> List<Text>? {
-  words = split_words(line)
+fn after_targets(line: Str, colons: Colons) -> List<Text>? {
+  words = split_words(line, colons)
   if words.is_empty() { return words }
   last_target = try words.find_where(word => word.ends_with(":"))
   copy words[last_target + 1..]
@@ -40,7 +50,7 @@ fn with_space_after_colon(line: Str) -> Text {
   line
 }
 
-fn split_words(line: Str) -> List<Text> {
+fn split_words(line: Str, colons: Colons) -> List<Text> {
   var words = List<Text>(), word = "", backslashes = 0
   for char in line.replace("$$", "$").chars {
     match char {
@@ -49,6 +59,7 @@ fn split_words(line: Str) -> List<Text> {
         word.truncate(word.size - backslashes.ceil_div(2))
         if backslashes % 2 == 1 { word.push_char(char) } else { words.push(replace(edit word, "")) }
       }
+      ':' if colons is :as_written => word.push_char(char)
       '#' | ':' if backslashes > 0 => {
         _ = word.pop()
         word.push_char(char)

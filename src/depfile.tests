@@ -114,3 +114,7 @@ test "the file that a tool meant is watched, whatever is in its name" (
   found = prerequisites("a.o: {written}")
   expect meant.all(name => found.has(name))
 }
+
+test "only a name with a backslash before a colon has two readings" {
+  expect prerequisites(`a\:o: a.c my\ a\:b.h c:d.h`).join("|") == `a.c|my a:b.h|c:d.h|my a\:b.h`
+}
