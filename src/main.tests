@@ -397,3 +397,15 @@ test "an edit is seen in a header whose name has a backslash before a colon" wit
     expect read_file("out/a") == "two"
   })
 }
+
+test "a step may report /dev/null, and write to it" with scenarios {
+  steps = [
+    step("n", "include /dev/null; write e", "", "e"),
+    step("m", "depfile f: /dev/null; say noise; write /dev/null; read e; write f", "e", "f"),
+  ]
+
+  with_project(steps, () => {
+    expect build() == ["ran n: it had no earlier success", "ran m: it had no earlier success"]
+    expect build() == ["skipped n: nothing changed", "skipped m: nothing changed"]
+  })
+}
