@@ -2,6 +2,7 @@
 import file_details
 import io
 import json
+import system
 import tasks
 import server/scenarios { run_command, write_file }
 import ./places
@@ -72,6 +73,10 @@ fn act(words: [Str], edit text: Text) {
     ["measure", file] => text += "{io.read(places.path(file)).size}"
     ["write", file] =>
       io.open_to_write(places.path(file), durable: false).add(replace(edit text, ""))
+    ["touch", file] => {
+      now = system.FileTime.of(Clock.now())
+      file_details.set_times(places.path(file), now, now)
+    }
     ["remove", file] => io.remove(places.path(file), durable: false)
     ["rename", from, to] => io.rename(places.path(from), places.path(to))
     ["link", target, name] => file_details.make_symlink(places.path(target), places.path(name))
