@@ -25,8 +25,6 @@
   is sent to release/. Steps that need out/a always wait for its maker. One that needs release/a only
   waits once that maker has started, so it may use an old file, against rules 4 and 5, until the next
   build. The alternative is to look at every output's folder after each command, which slows big builds.
-- **May a step report a folder or a device, such as /dev/null?** We say no, and the step fails, since
-  only files are compared. The alternative is to ignore them, and so to miss a new file in a folder.
 
 ## Rules that must always hold
 1. A step whose command and inputs are byte for byte the same as at its last success, with its
@@ -43,13 +41,13 @@
 - An output's name is relative and has no `..`, though its folder may be a link. It can't be the build
   file or on the way to it, be in .rebuild/, or belong to two steps. An unknown field in the build file
   is refused too.
-- An output that's a link is judged by the file that it leads to, so it can't lead to a folder or to
-  nothing. If another step makes that file, it's an input, as if it had been reported.
+- An output that's a link is judged by the file that it leads to, so it can't lead to a folder, to
+  /dev/null or to nothing. If another step makes that file, it's an input, as if it had been reported.
 - Adding or dropping a declared input reruns the step, unless the step also reported that file.
 - A file's permissions and times aren't part of its content.
 - After a failure, the steps that don't need the failed one carry on. What it wrote stays, to look at.
 - A step fails if it doesn't make an output, leaves a process running, or reports something that can't
-  be read, such as a folder.
+  be read, such as a folder or a device other than /dev/null.
 - A command that's killed, or that exits with 129 to 192 as a shell then does, counts as interrupted.
   So does one that's stopped for using the terminal, or that leaves a process running.
 - A missing declared input blocks its step, even if it was made and then removed in this build. A

@@ -36,7 +36,7 @@ fn Builder.facts(edit self, id: Size) -> Facts {
     identical(result.past, @journal.past(@steps[id].name))
       and identical(result.attempt, @attempts.get(id))
       and (every file, content in result.inputs { @viewer.has_seen(file, content) })
-      and (every file, content in result.outputs { @viewer.has_seen(file, content) })
+      and (every file, content in result.outputs { @viewer.has_seen_output(file, content) })
   }
 
   // Each input is filed by what has become of its maker.

@@ -365,12 +365,12 @@ test "/dev/null is an empty file by any route, unlike a folder or another device
       declare([step("use", command, if is_declared { "in" } else { "" }, "result")])
       text = input.text else {
         expect build(exit_code: 1)[0].starts_with(if is_declared { "blocked" } else { "failed" })
-        if not is_declared { made = none }
         continue
       }
 
+      is_current = made == text and read_file("result") == text
       line = build()[0]
-      expect line.starts_with("skipped") == (made == text) and not line.contains("again")
+      expect line.starts_with("skipped") == is_current and not line.contains("again")
       expect read_file("result") == text
       made = text
     }

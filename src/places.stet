@@ -6,6 +6,8 @@ import system
 
 const max_links = 40  // Linux gives up on a path after this many.
 
+pub const null_device = "/dev/null"
+
 // The build file can run any command, so it's also trusted to name any file.
 pub fn path(name: Str) -> Path { system.any_path(name) }
 
@@ -69,6 +71,8 @@ fn link_target(place: Str) -> Text? {
 // show. If nothing is there, only the nearest folder above it can show that nothing was removed.
 pub fn may_have_changed(name: Str, time: system.FileTime) -> Bool {
   require name.starts_with("/")
+
+  if name == null_device { return false }  // It stays empty, whatever its times say.
 
   var at = name, is_nearest = true
   loop {

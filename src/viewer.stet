@@ -15,7 +15,14 @@ const max_tick_ms = 5000  // The slowest disks tick every 2 s.
 // Writing to a file or replacing it changes its Version. A chmod or a new hard link doesn't.
 pub data Version { device: Int, inode: Int, size: Int, modified: FileTime }
 
-pub data Look { content: Content, version: Version? = none }
+pub data Look { content: Content, version: Version? = none, is_null_device: Bool = false }
+
+// /dev/null is an empty file to read, but a step that leaves a link to it has made nothing.
+pub fn Look.as_output(self) -> Content {
+  claim if @is_null_device { result is :unreadable(_) } else { result == @content }
+
+  if @is_null_device { :unreadable("{system.FsError.not_file}") } else { @content }
+}
 
 pub type Viewer {
   pub readonly root: Text,
@@ -52,9 +59,13 @@ pub spec fn Viewer.has_seen(self, name: Str, content: Content) -> Bool {
   @looks.get(name) is some(look) and look.content == content
 }
 
+pub spec fn Viewer.has_seen_output(self, name: Str, content: Content) -> Bool {
+  @looks.get(name) is some(look) and look.as_output() == content
+}
+
 // Fails only if the task is canceled.
 pub fn Viewer.look(edit self, name: Str) -> Look {
-  claim if succeeds { @has_seen(name, result.content) }
+  claim if succeeds { @looks.get(name) == result }
   claim @remembers(old self)
 
   if @looks.get(name) is some(known) { return known }
@@ -63,6 +74,10 @@ pub fn Viewer.look(edit self, name: Str) -> Look {
       :canceled => fail e
       :missing | :not_folder => Look { content: :absent }
       :changed | :busy => Look { content: :unsteady }
+      :not_file if @route(name).last() == places.null_device => Look {
+        content: :bytes(codec.hex(Sha256.new().digest())),
+        is_null_device: true,
+      }
       else => Look { content: :unreadable("{e.reason}") }
     }
   }
@@ -76,12 +91,12 @@ pub fn Viewer.contents(edit self, outputs: [OutputName]) -> Contents {
   claim if succeeds {
     (every name in outputs { result.has(name) })
       and (every name, content in result {
-        outputs.any(output => output == name) and @has_seen(name, content)
+        outputs.any(output => output == name) and @has_seen_output(name, content)
       })
   }
 
   var contents = Contents()
-  for name in outputs { contents[name] = @look(name).content }
+  for name in outputs { contents[name] = @look(name).as_output() }
   contents
 }
 
