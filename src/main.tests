@@ -409,3 +409,19 @@ test "a step may report /dev/null, and write to it" with scenarios {
     expect build() == ["skipped n: nothing changed", "skipped m: nothing changed"]
   })
 }
+
+test "a run that ends after a stop signal was sent is interrupted, however late that's heard"
+    with scenarios {
+  ending = each("", "fail")
+  with_project([step("a", "say half; write g; sleep 2; {ending}", "", "g")], () => {
+    process = start_command("")
+    wait(1s)
+    process.signal(:stop)
+    process.signal(each(:int, :term, :hup))
+    wait(2s)
+    process.signal(:cont)
+    expect process.wait_for_exit(5s) is some(code) and code > 128
+    expect process.stdout().starts_with("stopped a")
+    expect run_command("").stdout.contains("its last run was interrupted")
+  })
+}

@@ -140,6 +140,9 @@ fn Builder.record(edit self, endings: [Ending]) {
     }
   }
 
+  // No end is saved if the build had been told to stop by then, whether or not it had noticed.
+  claim before Journal.add(_, _) { last Signals.received returned :quiet }
+
   // Only a command that exits with 0 is recorded as a success.
   claim before Journal.add(_, entries) {
     every entry in entries {
