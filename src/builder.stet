@@ -12,6 +12,7 @@ import ./places
 import ./plan { Step }
 import ./reports { Report }
 import ./schedule { Jobs, Schedule }
+import ./signals { Listener }
 import ./viewer { Look, Viewer }
 
 part facts, runs
@@ -28,6 +29,7 @@ pub type Builder {
   journal: Journal,
   viewer: Viewer,
   commands: Commands,
+  stop: Listener,
   starting: List<Size> = [],  // These start together, so that they share one write to the journal.
   round: Int = 0,  // This goes up each time that commands end.
   runs: Map<Size, Run> = Map(),  // each step's latest
@@ -37,7 +39,7 @@ pub type Builder {
 
 fn state_file(name: Str) -> Path { places.path("{state_folder}/{name}") }
 
-pub fn Builder.new(build_file: Str, take steps: List<Step>, jobs: Jobs) -> Builder {
+pub fn Builder.new(build_file: Str, take steps: List<Step>, jobs: Jobs, stop: Listener) -> Builder {
   var files = Viewer.new(state_file("clock"))
   reserved = files.route(build_file) + files.route(state_folder)
   by_place = makers.by_place(files.root, steps, reserved)
@@ -50,6 +52,7 @@ pub fn Builder.new(build_file: Str, take steps: List<Step>, jobs: Jobs) -> Build
     journal: Journal.open(state_file("journal")),
     viewer: files,
     commands: Commands.new(lock),
+    stop,
     steps,
   }
 }

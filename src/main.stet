@@ -4,12 +4,12 @@
 import cli
 import cores
 import io
-import sockets
 import ./account
 import ./builder { Builder }
 import ./commands
 import ./plan
 import ./schedule { Jobs }
+import ./signals { Listener }
 
 // Runs the steps of a build that are out of date.
 data Options {
@@ -19,11 +19,11 @@ data Options {
 
 Options is cli.Cli { file as "FILE", jobs as "-j --jobs" }
 
-fn run(options: Options) -> u8 {
+fn run(options: Options, stop: Listener) -> u8 {
   file: Path = options.file?.path() else "build.json"
   source = io.read(file) catch e { return io.report(2, "rebuild: {e}") }
   steps = plan.parse(source) catch e { return io.report(2, "rebuild: {file.display()}: {e}") }
-  var build = Builder.new(file.display(), steps, options.jobs else cores.count()) catch e {
+  var build = Builder.new(file.display(), steps, options.jobs else cores.count(), stop) catch e {
     return io.report(2, "rebuild: {e}")
   }
 
@@ -44,8 +44,5 @@ fn run(options: Options) -> u8 {
 
 fn main() -> u8 {
   options = cli.read<Options>("rebuild") catch e { return cli.report(e) }
-  (exit_code, received) =
-    sockets.until_signal([:int, :term, :hup], commands.grace + 5s, () => run(options))
-  if received is some(signal) { Signals.exit_with_signal(signal) }
-  exit_code
+  signals.until_stopped(commands.grace + 5s, stop => run(options, stop))
 }

@@ -168,7 +168,7 @@ fn Builder.record(edit self, endings: [Ending]) {
   }
 
   // The signal may have reached the commands too, and one that handles it may exit with 0.
-  if tasks.is_canceled() { fail Interrupted {} }
+  if @stop.has_heard() { fail Interrupted {} }
 
   @viewer.refresh()
   @round += 1
