@@ -21,3 +21,52 @@ many_sleepers 64 &
 other=$!
 (many_sleepers 128)
 wait $other
+
+# Builds afresh at -j $1 under the limit $2, with $3 of those files already open. Each step of the
+# first half reads a source and reports a link, and each of the second reads one of their outputs.
+account_of() {
+  rm -rf .rebuild out
+  (
+    for ((fd = 3; fd < 3 + $3; fd++)); do eval "exec $fd< source"; done
+    ulimit -n "$2"
+    exec "$PROGRAM" -j "$1" 2> log
+  ) || echo "exit code $?"
+}
+
+mkdir mixed
+cd mixed
+echo text > source
+ln -s source alias
+{
+  echo '{"steps": [{"name": "bad", "command": "exit 1"}'
+  for n in $(seq 20); do
+    cat <<END
+, {"name": "a$n", "inputs": ["source"], "outputs": ["out/$n/a"],
+   "command": "echo alias > \"\$REBUILD_READS\"; cat alias > out/$n/a"}
+, {"name": "b$n", "inputs": ["out/$n/a"], "outputs": ["out/$n/b"], "command": "cp out/$n/a out/$n/b"}
+END
+  done
+  echo ']}'
+} > build.json
+
+# The limits begin below the least that one command needs, and leave every remainder after a few.
+for inherited in 0 100; do
+  for spare in $(seq 14 45) 64 100; do
+    limit=$((inherited + spare))
+    serial=$(account_of 1 $limit $inherited)
+    [[ $serial == *'41 steps, 40 ran, 1 failed'* ]] || { [ "$spare" -lt 32 ] && continue; } ||
+      { echo "-j 1 failed under $limit: $serial"; exit 1; }
+    for jobs in 3 1000; do
+      parallel=$(account_of $jobs $limit $inherited)
+      [ "$parallel" = "$serial" ] ||
+        { echo "-j $jobs differs under $limit, with $inherited open: $(tail -n 2 <<< "$parallel")"; exit 1; }
+    done
+  done
+done
+
+# Fewer at a time is still many. Each of these steps waits until all have begun.
+cd ..
+mkdir together
+cd together
+steps 50 '"command": "touch begun.&; for _ in $(seq 300); do set -- begun.*; [ $# -lt 50 ] \|\| exit 0; sleep 0.1; done; exit 1"' > build.json
+(ulimit -n 256; exec "$PROGRAM" -j 50 > account 2> log) || { tail -n 2 account; exit 1; }
