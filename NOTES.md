@@ -34,6 +34,8 @@
 4. After a build that succeeds, my outputs are what a build from scratch would have made.
 5. No more commands run at once than I allowed, and none starts before its declared inputs are made.
 6. The build ends when its commands do, and its account gives a true reason for every step.
+7. A build that succeeds with `-j 1` doesn't fail because the builder ran out of open files at a
+   higher -j.
 
 ## Other rules
 - A step is known by its name, so a renamed one runs again. One that's taken out and put back doesn't.
@@ -67,6 +69,8 @@
 - Steps in a cycle are blocked, and that includes a step that declares its own output as an input.
 - A reported input that can't be made, through a failure or a cycle, only blocks a step that's otherwise
   unchanged. A changed step runs, to show whether it still reads that file.
+- A command starts beside others only if that leaves the builder 12 files to open. One that would run
+  alone always starts. Finding that they're short may print the runtime's advice to raise `ulimit -n`.
 - Commands get no standard input. When the build is stopped, they have 2 s after SIGTERM.
 - A second build in the same folder waits 2 s for the first, and is then refused.
 - A damaged line in the journal is dropped with a warning, so its step may run again.

@@ -8,6 +8,7 @@ import ./decision { Attempt, Cause, Facts, Failure, Need, Obstacle, Outcome, dec
 import ./freshness { Content, Contents, Trace, is_same }
 import ./journal { Entry, Journal }
 import ./makers
+import ./open_files { OpenFiles }
 import ./places
 import ./plan { Step }
 import ./reports { Report }
@@ -29,6 +30,7 @@ pub type Builder {
   journal: Journal,
   viewer: Viewer,
   commands: Commands,
+  open_files: OpenFiles = OpenFiles.new(),
   stop: Listener,
   starting: List<Size> = [],  // These start together, so that they share one write to the journal.
   round: Int = 0,  // This goes up each time that commands end.
@@ -72,18 +74,35 @@ pub fn Builder.build(edit self) {
 fn Builder.settle_all(edit self) {
   _ = @viewer.next_tick()
   loop {
-    while @schedule.next() is some(id) { @take_turn(id, @facts(id)) }
+    while @has_room() and @schedule.next() is some(id) { @take_turn(id, @facts(id)) }
     if not @schedule.running.is_empty() {
       @start_commands()
-      @record(@commands.wait())
+      @record(@wait_for_endings())
       continue
     }
 
     deadlocks = @schedule.deadlocks()
     if deadlocks.is_empty() { return }
     for group in deadlocks {
-      if @schedule.has_room() { @break_deadlock(group) }
+      if @has_room() { @break_deadlock(group) }
     }
+  }
+}
+
+// Whether a step may take its turn, and so perhaps start. One that would run alone always may.
+fn Builder.has_room(edit self) -> Bool {
+  @schedule.has_room()
+    and (@schedule.running.is_empty() or @open_files.have_room_for(@starting.size + 1))
+}
+
+// Waits for a command to end, and then for others if open files have run short in the meantime.
+fn Builder.wait_for_endings(edit self) -> List<Ending> {
+  var endings = List<Ending>()
+  loop {
+    endings.append(@commands.wait())
+    @open_files = OpenFiles.new()
+    is_last = endings.size == @schedule.running.size
+    if is_last or tasks.is_canceled() or @open_files.have_room_for(0) { return endings }
   }
 }
 

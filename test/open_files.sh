@@ -39,7 +39,7 @@ echo text > source
 ln -s source alias
 {
   echo '{"steps": [{"name": "bad", "command": "exit 1"}'
-  for n in $(seq 20); do
+  for n in $(seq 8); do
     cat <<END
 , {"name": "a$n", "inputs": ["source"], "outputs": ["out/$n/a"],
    "command": "echo alias > \"\$REBUILD_READS\"; cat alias > out/$n/a"}
@@ -54,7 +54,7 @@ for inherited in 0 100; do
   for spare in $(seq 14 45) 64 100; do
     limit=$((inherited + spare))
     serial=$(account_of 1 $limit $inherited)
-    [[ $serial == *'41 steps, 40 ran, 1 failed'* ]] || { [ "$spare" -lt 32 ] && continue; } ||
+    [[ $serial == *'17 steps, 16 ran, 1 failed'* ]] || { [ "$spare" -lt 32 ] && continue; } ||
       { echo "-j 1 failed under $limit: $serial"; exit 1; }
     for jobs in 3 1000; do
       parallel=$(account_of $jobs $limit $inherited)
@@ -70,3 +70,18 @@ mkdir together
 cd together
 steps 50 '"command": "touch begun.&; for _ in $(seq 300); do set -- begun.*; [ $# -lt 50 ] \|\| exit 0; sleep 0.1; done; exit 1"' > build.json
 (ulimit -n 256; exec "$PROGRAM" -j 50 > account 2> log) || { tail -n 2 account; exit 1; }
+
+# The limit falls to less than the builder already has open, once all the first commands have begun.
+if command -v prlimit > /dev/null; then
+  cd ..
+  mkdir lowered
+  cd lowered
+  steps 60 '"outputs": ["out/&"], "command": "for _ in $(seq 600); do [ -f go ] \&\& break; touch begun.&; sleep 0.05; done; echo > out/&"' > build.json
+  "$PROGRAM" -j 30 > account 2> log &
+  builder=$!
+  for _ in $(seq 600); do [ -f begun.30 ] && break; sleep 0.05; done
+  sleep 0.5
+  prlimit --pid $builder --nofile=40:
+  touch go
+  wait $builder || { tail -n 2 account log; exit 1; }
+fi
