@@ -37,13 +37,16 @@ pub fn account_lines(stdout: Str) -> List<Text> {
 pub fn shell() -> u8 {
   var text = ""
   for action in Env.args()[1].text().split(';') {
-    act(action.words().list(), edit text) catch _ { return 1 }
+    act(action.words().list(), edit text) catch e {
+      return if e is Killed(_) { 137 } else { 1 }
+    }
   }
 
   0
 }
 
 data Stopped {}
+data Killed {}
 
 fn act(words: [Str], edit text: Text) {
   match words {
@@ -86,6 +89,7 @@ fn act(words: [Str], edit text: Text) {
     }
     ["sync", file] => for name in [file, places.folder_of(file), "."] { io.sync(places.path(name)) }
     ["fail"] => fail Stopped {}
+    ["die"] => fail Killed {}
     else => panic("unknown action")
   }
 }
