@@ -1,7 +1,10 @@
 // Builds that follow an interrupted run, whose step may no longer make what it left.
-import server/scenarios { read_file, run_command, write_file }
+import server/scenarios {
+  HostProcess, read_file, remove_file, run_command, start_command, wait, write_file,
+}
 import ./main
-import ./project { build, declare, step }
+import ./plan { Step }
+import ./project { account_lines, build, declare, step }
 
 fn in_empty_project(scene: fn()) {
   scenarios.run(main.main, autostart: false, other_programs: _ => project.shell(), scene)
@@ -36,5 +39,134 @@ test "a half-written file isn't trusted once its step is gone, until the user wr
       "skipped x: nothing changed",
     ]
     expect read_file("o") == "mine" and read_file("p") == "mine"
+  })
+}
+
+fn as_user(command: Str) {
+  expect run_command("-c '{command}'", program: "sh").exit_code == 0
+}
+
+// The file out/g is made by either of two steps, or by none.
+type Maker = a | renamed | dropped | taken_out
+
+table Spelling | name_of_g: Str {
+  plain        | "out/g"
+  dotted       | "./out//g"
+  folder_link  | "linked/g"
+}
+
+// What a maker's command does after writing. It learns that from a file that it doesn't report.
+table Fate      | action: Str | is_interrupted: Bool {
+  succeeds      | ""          | false
+  fails         | "fail"      | false
+  dies          | "die"       | true
+  build_stopped | "sleep 60"  | true
+  build_killed  | "sleep 60"  | true
+}
+
+table Reader       | command: Str                   | inputs: Str | name_of_g: Str {
+  declares         | "read out/g; write o"          | "out/g"     | "out/g"
+  reports          | "include out/g; write o"       | ""          | "out/g"
+  reports_absolute | "include /here/out/g; write o" | ""          | "/here/out/g"
+  declares_link    | "read alias; write o"          | "alias"     | "alias"
+}
+
+data Build { maker: Maker, spelling: Spelling, fate: Fate, reader: Reader, is_reader_first: Bool }
+
+type Event = build(Build) | write | touch | remove | chmod
+type Events = List<Event> where it.size <= 16
+
+// The rule, in the ticket's words. Everyone writes the same bytes, so they give nothing away.
+data Model {
+  interrupted: Text? = none,  // the step whose run left the file, while it's distrusted
+  is_noted: Bool = false,
+  was_there: Bool = false,   // when it was noted
+  is_handled: Bool = false,  // The user has written, touched or removed it since.
+}
+
+fn is_there() -> Bool { read_file("out/g") is not none }
+
+fn Build.making_step(self) -> Step? {
+  command = "say same; write out/g; follow fate"
+  match @maker {
+    :a | :renamed => step(@maker.name, command, "", @spelling.name_of_g)
+    :dropped | :taken_out => none
+  }
+}
+
+fn Build.run(self) -> HostProcess {
+  write_file("fate", @fate.action)
+  var steps = List<Step>()
+  if @making_step() is some(maker) { steps.push(maker) }
+  if @maker is :dropped { steps.push(step("a", "write other", "", "other")) }
+  reader = step("use", @reader.command, @reader.inputs, "o")
+  steps.insert(if @is_reader_first { 0 } else { steps.size }, reader)
+  declare(steps)
+
+  process = start_command("-j 1")
+  wait(10s)
+  if process.exit_code() is none {
+    process.signal(if @fate is :build_killed { :kill } else { :term })
+  }
+
+  expect process.wait_for_exit(10s) is not none
+  process
+}
+
+fn Model.check(edit self, build: Build) {
+  if @is_noted and @is_handled and (@was_there or is_there()) { self = Model {} }
+
+  process = build.run()
+  if build.making_step() is some(maker) {
+    has_run = process.stderr().lines().has("running {maker.name}")
+    expect has_run or @interrupted is none
+    if has_run {
+      self = Model { interrupted: if build.fate.is_interrupted { some(maker.name) } else { none } }
+    }
+
+    expect (process.exit_code() == 0) == (not has_run or build.fate is :succeeds)
+    return
+  }
+
+  line = account_lines(process.stdout()).first_where(line => line.contains(" use: "))
+    else panic("every step has a line")
+  maker = @interrupted else {
+    expect (process.exit_code() == 0) == is_there() and not line.contains("no longer makes it")
+    return
+  }
+
+  need = "it needs {build.reader.name_of_g} from {maker}"
+  expect line.starts_with("blocked use: {need}, which was interrupted and no longer makes it")
+  expect process.exit_code() == 1
+  if not @is_noted {
+    self = Model { interrupted: maker, is_noted: true, was_there: is_there() }
+  }
+}
+
+fn Model.apply(edit self, event: Event) {
+  match event {
+    :build(build) => return @check(build)
+    :chmod => return if is_there() { as_user("chmod out/g") }
+    :touch if is_there() => as_user("touch out/g")
+    :touch | :write => as_user("remove out/g; say same; write out/g")
+    :remove => remove_file("out/g")
+  }
+
+  @is_handled = true
+}
+
+test "what an interrupted run left is distrusted until it's made again or the user handles it" (
+  first: Build,
+  events: Events,
+) with scenarios {
+  set_time_limit(120s)
+  in_empty_project(() => {
+    write_file("out/g", "same")
+    as_user("link out linked; link out/g alias")
+    var model = Model {}
+    model.check(Build { ..first, maker: :a, fate: :succeeds })
+    remove_file("out/g")
+    model.check(Build { ..first, maker: :renamed })
+    for event in events { model.apply(event) }
   })
 }

@@ -59,9 +59,10 @@ fn act(words: [Str], edit text: Text) {
     // Does what a file says, so that what a step reads next depends on what it has read so far.
     ["obey", file] => {
       act(["report", file], edit text)
-      for action in io.read_text(places.path(file)).split(';') {
-        act(action.words().list(), edit text)
-      }
+      act(["follow", file], edit text)
+    }
+    ["follow", file] => for action in io.read_text(places.path(file)).split(';') {
+      act(action.words().list(), edit text)
     }
     ["quote", ..] => text += words[1..].join(" ") + ";"
     [] | ["#", ..] => {}
@@ -80,6 +81,7 @@ fn act(words: [Str], edit text: Text) {
       now = system.FileTime.of(Clock.now())
       file_details.set_times(places.path(file), now, now)
     }
+    ["chmod", file] => file_details.chmod(places.path(file), 0o755)
     ["remove", file] => io.remove(places.path(file), durable: false)
     ["rename", from, to] => io.rename(places.path(from), places.path(to))
     ["link", target, name] => file_details.make_symlink(places.path(target), places.path(name))
