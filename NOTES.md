@@ -17,10 +17,9 @@
 
   To the builder these look just like a `chmod` of an input, or an output written in the same folder.
   The alternative is to run all such steps twice, which goes against rule 1.
-- **A step is taken out of the build file. What are the outputs that it left?** We say sources, like any
-  file that no step makes, even if the step had been interrupted. So other steps may read a half-written
-  one, and rules 2 and 4 don't reach it until the step is put back. The alternative is to remove such
-  files or block their readers, but the user may have written them by hand since.
+- **An interrupted run never wrote g, or I removed it before any build noted it. Is g distrusted?** We
+  say yes, since the ticket has it noted "as it stands". So a step that only looks for g, and reports
+  that, is blocked until I make g. The alternative is to treat a missing one as a missing source.
 - **A step links an output's folder elsewhere. When is the output known by its new name?** Say that out/
   is sent to release/. Steps that need out/a always wait for its maker. One that needs release/a only
   waits once that maker has started, so it may use an old file, against rules 4 and 5, until the next
@@ -28,8 +27,10 @@
 
 ## Rules that must always hold
 1. A step whose command and inputs are byte for byte the same as at its last success, with its
-   outputs intact, never reruns. That holds even if the step that makes an input has just run.
-2. An interrupted step's output never counts as current.
+   outputs intact, never reruns. That holds even if the step that makes an input has just run. An
+   output that an interrupted run left isn't intact, whatever its bytes.
+2. An interrupted step's output never counts as current, however I edit the build file or the build is
+   stopped.
 3. A step that read a stale file runs again.
 4. After a build that succeeds, my outputs are what a build from scratch would have made.
 5. No more commands run at once than I allowed, and none starts before its declared inputs are made.
@@ -52,6 +53,12 @@
   be read, such as a folder or a device other than /dev/null.
 - A command that's killed, or that exits with 129 to 192 as a shell then does, counts as interrupted.
   So does one that's stopped for using the terminal, or that leaves a process running.
+- A leftover is known by where it is, whatever name or link leads to it. A `chmod` doesn't release it,
+  nor does a copy of the project that keeps file times. A copy that doesn't keep them counts as a touch,
+  once the file has been noted.
+- A leftover that's a link is released when the link itself is replaced or removed, and not when what it
+  leads to changes. A step whose new output is a link to a leftover is blocked.
+- Interruptions that were recorded before leftovers were kept only make their own step run again.
 - A missing declared input blocks its step, even if it was made and then removed in this build. A
   missing reported one doesn't, and the step runs again when it appears.
 - The depfile `a.o::a.c` names a.c, as it does for make.

@@ -1,6 +1,6 @@
 // The final account: a line for each step, saying what became of it and why.
 import printf
-import ./decision { Cause, Failure, Obstacle, Outcome }
+import ./decision { Cause, Failure, LostMaker, Obstacle, Outcome }
 
 // What has happened to one step in this build.
 pub data Story {
@@ -58,6 +58,7 @@ fn describe_cause(cause: Cause) -> Text {
   match cause {
     :never_succeeded => "it had no earlier success"
     :interrupted => "its last run was interrupted"
+    :distrusted(output) => "output {output.file} was left by an interrupted run of {output.step}"
     :read_too_early(file, maker, true) => "it read {file} before {maker} had made it"
     :read_too_early(file, maker, false) => "it may have read {file} before {maker} had made it"
     :changed(:command) => "its command changed"
@@ -84,14 +85,18 @@ fn describe_failure(failure: Failure) -> Text {
 
 fn describe_obstacle(obstacle: Obstacle, stories: [Story]) -> Text {
   match obstacle {
-    :lost(need) => {
-      maker = stories[need.maker]
-      fate = if maker.outcome is some(:failed(_)) { "failed" } else { "was blocked" }
-      "it needs {need.file} from {maker.name}, which {fate}"
-    }
+    :lost(loss) => "it needs {loss.file} from {describe_maker(loss.maker, stories)}"
     :cycle(need) => "it needs {need.file} from {stories[need.maker].name}, which makes a cycle"
     :missing(file) => "input {file} is missing, and no step makes it"
     :removed(need) => "input {need.file} has gone since {stories[need.maker].name} made it"
     :unreadable(file, why) => "input {file} can't be read: {why}"
+  }
+}
+
+fn describe_maker(maker: LostMaker, stories: [Story]) -> Text {
+  match maker {
+    :step(id) if stories[id].outcome is some(:failed(_)) => "{stories[id].name}, which failed"
+    :step(id) => "{stories[id].name}, which was blocked"
+    :gone(name) => "{name}, which was interrupted and no longer makes it"
   }
 }

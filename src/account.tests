@@ -1,12 +1,12 @@
-import ./decision { Need }
+import ./decision { Loss }
 
 test "each step has a line, and the totals come last" {
   stories = [
     Story { name: "a", runs: [:interrupted, :changed(:input("a.c"))], outcome: :built },
     Story { name: "b", outcome: :up_to_date, remade_input: "a.o" },
     Story { name: "c", runs: [:changed(:command)], outcome: :failed(:exited(2)) },
-    Story { name: "d", outcome: :blocked(:lost(Need { file: "c.o", maker: 2 })) },
-    Story { name: "e", outcome: :blocked(:lost(Need { file: "d.o", maker: 3 })) },
+    Story { name: "d", outcome: :blocked(:lost(Loss { file: "c.o", maker: :step(2) })) },
+    Story { name: "e", outcome: :blocked(:lost(Loss { file: "d.o", maker: :step(3) })) },
     Story { name: "f" },
   ]
 

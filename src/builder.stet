@@ -1,12 +1,15 @@
 // One build. It gathers the facts for each step's turn, and carries out what's decided.
+import file_details
 import io
 import system { FileTime }
 import tasks
 import ./account { Story }
 import ./commands { Commands, Ending }
-import ./decision { Attempt, Cause, Facts, Failure, Need, Obstacle, Outcome, decide }
+import ./decision {
+  Attempt, Cause, Distrusted, Facts, Failure, Loss, Need, Obstacle, Outcome, decide,
+}
 import ./freshness { Content, Contents, Trace, is_same }
-import ./journal { Entry, Journal }
+import ./journal { Entry, Journal, Leftover, Standing }
 import ./makers
 import ./open_files { OpenFiles }
 import ./places
@@ -16,7 +19,7 @@ import ./schedule { Jobs, Schedule }
 import ./signals { Listener }
 import ./viewer { Look, Viewer }
 
-part facts, runs
+part facts, leftovers, runs
 
 pub const state_folder = ".rebuild"
 
@@ -61,9 +64,13 @@ pub fn Builder.new(build_file: Str, take steps: List<Step>, jobs: Jobs, stop: Li
 
 // Settles every step. If it fails instead, no command is left running.
 pub fn Builder.build(edit self) {
-  // So the claims in runs.stet cover every start and every entry.
+  // So the claims in runs.stet and leftovers.stet cover every start and every entry.
   claim never uses Commands.start except [Builder.start_commands]
-  claim never uses Journal.add except [Builder.start_commands, Builder.record]
+  claim never uses Journal.add except [
+    Builder.start_commands,
+    Builder.record,
+    Builder.review_leftovers,
+  ]
 
   @settle_all() catch e {
     @commands.stop_all()
@@ -73,6 +80,7 @@ pub fn Builder.build(edit self) {
 
 fn Builder.settle_all(edit self) {
   _ = @viewer.next_tick()
+  @review_leftovers()  // After the tick, any touch gives a file a later time than is noted.
   loop {
     while @has_room() and @schedule.next() is some(id) { @take_turn(id, @facts(id)) }
     if not @schedule.running.is_empty() {

@@ -6,6 +6,15 @@ import ./plan { Step }
 // An input that another step makes.
 pub data Need { file: Text, maker: Size, is_declared: Bool = true }
 
+// An input that can't be had. Its maker failed or was blocked, or else was interrupted and no
+// longer makes it.
+pub data Loss { file: Text, maker: LostMaker, is_declared: Bool = true }
+
+pub type LostMaker = step(Size) | gone(name: Text)
+
+// An output that was last written by an interrupted run of `step`.
+pub data Distrusted { file: Text, step: Text }
+
 // A run in this build. Whether it succeeded or failed, it only counts if what it read is current.
 pub data Attempt { trace: Trace, failure: Failure? = none }
 
@@ -13,9 +22,10 @@ pub data Facts {
   past: Past = Past {},
   attempt: Attempt? = none,
   pending: List<Need> = [],  // inputs whose makers haven't settled
-  lost: List<Need> = [],     // inputs whose makers failed or were blocked
+  lost: List<Loss> = [],
   inputs: Contents = Map(),  // all the other inputs
   outputs: Contents = Map(),
+  distrusted_output: Distrusted? = none,
   is_deadlocked: Bool = false,  // The pending inputs' makers are waiting for this step.
 }
 
@@ -24,6 +34,7 @@ pub type Decision = wait | run(Cause) | settle(Outcome)
 pub type Cause =
   | never_succeeded
   | interrupted
+  | distrusted(Distrusted)
   | changed(Change)
   | read_too_early(file: Text, maker: Text, is_certain: Bool)  // It isn't if the two overlapped.
 
@@ -39,7 +50,7 @@ pub type Failure =
   | keeps_changing(Cause)
 
 pub type Obstacle =
-  | lost(Need)
+  | lost(Loss)
   | cycle(Need)
   | missing(file: Text)
   | removed(Need)  // Its maker had made it.
@@ -65,8 +76,11 @@ pub spec fn Facts.cover(self, step: Step) -> Bool {
     })
     and (every file in step.outputs { @outputs.has(file) })
     and (every file, _ in @inputs { @is_input(step, file) })
-    and (every need in @pending + @lost {
+    and (every need in @pending {
       @is_input(step, need.file) and need.is_declared == step.declares(need.file)
+    })
+    and (every loss in @lost {
+      @is_input(step, loss.file) and loss.is_declared == step.declares(loss.file)
     })
     and (every file, _ in @outputs { step.outputs.any(output => output == file) })
 }
@@ -78,6 +92,7 @@ spec fn Facts.agree_with(self, step: Step, trace: Trace) -> Bool {
 spec fn Facts.show_no_change(self, step: Step) -> Bool {
   @attempt is none
     and (not @past.is_unfinished or step.outputs.is_empty())
+    and @distrusted_output is none
     and @past.last_success is some(trace)
     and @agree_with(step, trace)
 }
@@ -97,6 +112,7 @@ spec fn Facts.show_cause(self, step: Step, cause: Cause) -> Bool {
   match cause {
     :never_succeeded => @attempt is none and @past.last_success is none
     :interrupted => @past.is_unfinished
+    :distrusted(output) => @distrusted_output == output
     :changed(change) => @latest_trace() is some(trace)
       and (trace.shows_input_change(change, step, @inputs)
         or trace.shows_output_change(change, @outputs))
@@ -146,6 +162,9 @@ pub fn decide(step: Step, facts: Facts) -> Decision {
     result is not :settle(:up_to_date)
   }
 
+  // That goes for another step's run too, if it had the same output.
+  claim if result is :settle(:built | :up_to_date) { facts.distrusted_output is none }
+
   // A step that's new, changed or interrupted runs once its inputs are there.
   claim if facts.attempt is none and not facts.show_no_change(step) and facts.lack_nothing(step) {
     result is :run(_)
@@ -164,7 +183,9 @@ pub fn decide(step: Step, facts: Facts) -> Decision {
       and facts.lack_nothing(step) {
     if attempt.failure is not none {
       result is :settle(:failed(_))
-    } else if attempt.trace.has_same_outputs(facts.outputs) and not facts.past.is_unfinished {
+    } else if attempt.trace.has_same_outputs(facts.outputs)
+        and not facts.past.is_unfinished
+        and facts.distrusted_output is none {
       result is :settle(:built)
     }
   }
@@ -271,5 +292,6 @@ fn Facts.judge_outputs(self, step: Step) -> Decision {
   if @attempt?.failure is some(failure) { return :settle(:failed(failure)) }
   if @past.is_unfinished and not step.outputs.is_empty() { return :run(:interrupted) }
   if trace.output_change(@outputs) is some(change) { return :run(:changed(change)) }
+  if @distrusted_output is some(output) { return :run(:distrusted(output)) }
   :settle(if @attempt is none { :up_to_date } else { :built })
 }

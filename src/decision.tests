@@ -46,7 +46,8 @@ test "a run counts, for better or worse, only if its inputs still stand" {
 test "a declared input has to be made, and has to exist" {
   need = Need { file: "a.c", maker: 1 }
   expect decide(compile, Facts { pending: [need] }) == :wait
-  expect decide(compile, Facts { lost: [need] }) == :settle(:blocked(:lost(need)))
+  loss = Loss { file: "a.c", maker: each(:step(1), :gone("gen")) }
+  expect decide(compile, Facts { lost: [loss] }) == :settle(:blocked(:lost(loss)))
   expect decide(compile, Facts { inputs: only("a.c", :absent) })
     == :settle(:blocked(:missing("a.c")))
 }

@@ -23,9 +23,21 @@ spec fn Builder.is_pending(self, need: Need) -> Bool {
     and story.outcome is none
 }
 
-spec fn Builder.is_lost(self, need: Need) -> Bool {
-  @is_on_route(need.maker, need.file)
-    and @stories.get(need.maker)?.outcome is some(:failed(_) | :blocked(_))
+spec fn Builder.has_lost(self, maker: Int, file: Str) -> Bool {
+  @is_on_route(maker, file) and @stories.get(maker)?.outcome is some(:failed(_) | :blocked(_))
+}
+
+spec fn Builder.is_lost(self, id: Int, loss: Loss) -> Bool {
+  match loss.maker {
+    :step(maker) => @has_lost(maker, loss.file)
+    :gone(name) => @viewer.routes.get(loss.file) is some(route)
+      and route.any(place => @left_at(id, place) == name)
+  }
+}
+
+// No interrupted run left anything on the file's route, apart from the outputs of the step `id`.
+spec fn Builder.may_trust(self, id: Int, file: Str) -> Bool {
+  @viewer.routes.get(file) is some(route) and route.all(place => @left_at(id, place) is none)
 }
 
 fn Builder.facts(edit self, id: Size) -> Facts {
@@ -43,7 +55,12 @@ fn Builder.facts(edit self, id: Size) -> Facts {
   claim if succeeds {
     (every file, _ in result.inputs { @may_look_at(id, file, @steps[id].declares(file)) })
       and (every need in result.pending { @is_pending(need) })
-      and (every need in result.lost { @is_lost(need) })
+      and (every loss in result.lost { @is_lost(id, loss) })
+  }
+
+  // What an interrupted run left is never offered as an input.
+  claim if succeeds {
+    every file, _ in result.inputs { @may_trust(id, file) }
   }
 
   if not tasks.yield_now() { fail Interrupted {} }
@@ -57,20 +74,24 @@ fn Builder.facts(edit self, id: Size) -> Facts {
     invariant every need in facts.lost { files.get(need.file) == need.is_declared }
     invariant every name, _ in facts.inputs { @may_look_at(id, name, step.declares(name)) }
     invariant every need in facts.pending { @is_pending(need) }
-    invariant every need in facts.lost { @is_lost(need) }
+    invariant every loss in facts.lost { @is_lost(id, loss) }
+    invariant every name, _ in facts.inputs { @may_trust(id, name) }
 
     if @need_for(id, file, is_declared) is some(need) {
       if @stories[need.maker].outcome is none {
         facts.pending.push(need)
       } else {
-        facts.lost.push(need)
+        facts.lost.push(Loss { file, maker: :step(need.maker), is_declared })
       }
+    } else if @left_on_route(id, file) is some(name) {
+      facts.lost.push(Loss { file, maker: :gone(name), is_declared })
     } else {
       facts.inputs[file] = @viewer.look(file).content
     }
   }
 
   facts.outputs = @viewer.contents(step.outputs)
+  facts.distrusted_output = @distrusted_output(step)
   facts
 }
 
@@ -78,7 +99,9 @@ fn Builder.facts(edit self, id: Size) -> Facts {
 fn Builder.need_for(edit self, id: Size, file: Text, is_declared: Bool) -> Need? {
   claim identical(self, Builder { ..old self, viewer: @viewer }) and @viewer.remembers(old @viewer)
   claim if result is some(need) {
-    need.file == file and need.is_declared == is_declared and (@is_pending(need) or @is_lost(need))
+    need.file == file
+      and need.is_declared == is_declared
+      and (@is_pending(need) or @has_lost(need.maker, file))
   } else {
     @may_look_at(id, file, is_declared)
   }

@@ -1,20 +1,45 @@
-// What earlier runs have done. The file has a line of JSON for each start and end of a command.
+// What earlier runs have done. The file has a line of JSON for each start and end of a command, and
+// for each change in whether an output is trusted.
 import io
 import json { Json }
+import system { FileTime }
 import ./freshness { Trace }
 
-pub type Entry = started(step: Text) | failed(step: Text) | succeeded(step: Text, trace: Trace)
+pub type Entry =
+  | started(step: Text)
+  | failed(step: Text)
+  | succeeded(step: Text, trace: Trace)
+  | distrusted(file: Text, leftover: Leftover)
+  | trusted(file: Text)
 
 Entry is Json { is_saved = true }
 
 // `is_unfinished` means that the step's latest run began, and wasn't seen to end by itself.
 pub data Past { last_success: Trace? = none, is_unfinished: Bool = false }
 
-pub fn Entry.step(self) -> Str {
+// An output of a run that began, and wasn't seen to end by itself. `noted` is how the file stood in
+// the first build that found no step making it.
+pub data Leftover { step: Text, noted: Standing? = none }
+
+// A missing file has no time, and only a file that can be read has a digest.
+pub data Standing { modified: FileTime?, sha256: Text? = none }
+
+// Whether the file has been written, touched or removed. A chmod or a copy with its times is none
+// of those.
+pub fn Standing.differs_from(self, noted: Standing) -> Bool {
+  @modified != noted.modified
+    or (@sha256 is some(now) and noted.sha256 is some(before) and now != before)
+}
+
+// Returns none if the entry is about a file.
+pub fn Entry.step(self) -> Str? {
   match self {
     :started(step) | :failed(step) | :succeeded(step, _) => step
+    :distrusted(_, _) | :trusted(_) => none
   }
 }
+
+pub spec fn Entry.is_end(self) -> Bool { self is :failed(_) | :succeeded(_, _) }
 
 fn Past.apply(edit self, entry: Entry) {
   claim @is_unfinished == (entry is :started(_))
@@ -31,17 +56,26 @@ fn Past.apply(edit self, entry: Entry) {
 }
 
 // It keeps steps that have left the build file too, since a change of branch may bring them back.
-pub type Journal { file: Path, steps: Map<Text, Past> = Map() }
+pub type Journal {
+  file: Path,
+  steps: Map<Text, Past> = Map(),
+  pub readonly leftovers: Map<Text, Leftover> = Map(),
+}
 
 // A line that can't be read, as after a power cut, is dropped. That can't make a wrong output pass
 // for current, since an older success only counts while the files match it.
 pub fn Journal.open(file: Path) -> Journal {
-  var journal = Journal { file }, lines = 0, damaged = 0
+  var journal = Journal { file }, step_lines = 0, damaged = 0
   if not io.exists(file) { return journal }
 
   io.reader(file).each_line(line => {
-    lines += 1
-    journal.apply(json.decode_saved<Entry>(line)) catch _ { damaged += 1 }
+    entry = json.decode_saved<Entry>(line) catch _ {
+      damaged += 1
+      return
+    }
+
+    if entry.step() is not none { step_lines += 1 }
+    journal.apply(entry)
   })
 
   if damaged > 0 {
@@ -50,8 +84,8 @@ pub fn Journal.open(file: Path) -> Journal {
     )
   }
 
-  // A build adds two lines for each step that it runs.
-  if damaged > 0 or lines > 2 * journal.steps.size { journal.compact() }
+  // A build adds two of these for each step that it runs, and the others only come with them.
+  if damaged > 0 or step_lines > 2 * journal.steps.size { journal.compact() }
   journal
 }
 
@@ -64,16 +98,27 @@ pub fn Journal.add(edit self, entries: [Entry]) {
   // A step's mark is only cleared by an entry for its end, and is if no entry starts it again.
   claim every step: Text {
     if (old self).past(step).is_unfinished and not @past(step).is_unfinished {
-      entries.any(entry => entry.step() == step and entry is not :started(_))
+      entries.any(entry => entry.step() == step and entry.is_end())
     }
   }
 
   claim if succeeds and entries.all(entry => entry is not :started(_)) {
-    every entry in entries { not @past(entry.step()).is_unfinished }
+    every entry in entries {
+      if entry.step() is some(step) { not @past(step).is_unfinished }
+    }
   }
 
-  claim if succeeds and entries.all(entry => entry is :started(_)) {
-    every entry in entries { @past(entry.step()).is_unfinished }
+  claim if succeeds and entries.all(entry => not entry.is_end()) {
+    every entry in entries {
+      if entry.step() is some(step) { @past(step).is_unfinished }
+    }
+  }
+
+  // A file is only trusted again by an entry that says so.
+  claim every file: Text {
+    if (old @leftovers).has(file) and not @leftovers.has(file) {
+      entries.any(entry => entry is :trusted(named) and named == file)
+    }
   }
 
   io.append_lines(@file, entries.map(entry => entry.line()).join(""))
@@ -83,7 +128,12 @@ pub fn Journal.add(edit self, entries: [Entry]) {
 fn Entry.line(self) -> Text { json.encode(self) + "\n" }
 
 fn Journal.apply(edit self, entry: Entry) {
-  @steps.get_or_insert(entry.step(), Past {}).apply(entry)
+  match entry {
+    :started(step) | :failed(step) | :succeeded(step, _) =>
+      @steps.get_or_insert(step, Past {}).apply(entry)
+    :distrusted(file, leftover) => @leftovers[file] = leftover
+    :trusted(file) => @leftovers.swap_remove(file)
+  }
 }
 
 fn Journal.compact(self) {
@@ -92,5 +142,7 @@ fn Journal.compact(self) {
       if past.last_success is some(trace) { add(Entry.succeeded(step, trace).line()) }
       if past.is_unfinished { add(Entry.started(step).line()) }
     }
+
+    for file, leftover in @leftovers { add(Entry.distrusted(file, leftover).line()) }
   })
 }

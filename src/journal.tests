@@ -6,7 +6,13 @@ fn trace_of(command: Str) -> Trace {
   Trace { command, inputs: Map.of_pairs([("in", :absent)]), reported: ["in"], outputs: Map() }
 }
 
-type Event = started | failed | succeeded(command: Text)
+type Event =
+  | started
+  | failed
+  | succeeded(command: Text)
+  | distrusted
+  | noted(nanos: Int?, sha256: Text?)
+  | trusted
 
 test "a journal reads back the same, before and after it's compacted" (
   events: List<(Bool, Event)>,
@@ -18,6 +24,12 @@ test "a journal reads back the same, before and after it's compacted" (
       :started => :started(step)
       :failed => :failed(step)
       :succeeded(command) => :succeeded(step, trace_of(command))
+      :distrusted => :distrusted("{step}.o", Leftover { step })
+      :noted(nanos, sha256) => {
+        noted = Standing { modified: nanos.map(n => FileTime.from_nanos(n)), sha256 }
+        :distrusted("{step}.o", Leftover { step, noted })
+      }
+      :trusted => :trusted("{step}.o")
     }
 
     journal.add([entry])
@@ -26,9 +38,12 @@ test "a journal reads back the same, before and after it's compacted" (
   for _ in 0..2 {
     reopened = Journal.open("journal")
     for step in ["a", "b"] { expect reopened.past(step) == journal.past(step) }
+    expect reopened.leftovers == journal.leftovers
   }
 
-  if not events.is_empty() { expect io.read_text("journal").lines().size <= 4 }
+  if events.is_empty() { return }
+  lines = io.read_text("journal").lines().map(line => json.decode_saved<Entry>(line))
+  expect lines.count(entry => entry.step() is not none) <= 4
 }
 
 test "a success whose line was cut short leaves the step unfinished" {
@@ -46,4 +61,19 @@ test "a damaged line is dropped from the file, and the others are kept" {
   io.save("journal", "garbage\n" + started)
   expect Journal.open("journal").past("a").is_unfinished
   expect io.read_text("journal") == started
+}
+
+test "a journal from before outputs were distrusted still opens" {
+  io.save("journal", `{"started":"a"}` + "\n")
+  journal = Journal.open("journal")
+  expect journal.past("a").is_unfinished and journal.leftovers.is_empty()
+}
+
+test "a file has changed if its time or its bytes have, but not if it just can't be read" {
+  noted = Standing { modified: FileTime.from_seconds(1), sha256: "1" }
+  expect Standing { ..noted, sha256: "2" }.differs_from(noted)
+  expect Standing { ..noted, modified: each(some(FileTime.from_seconds(0)), none) }.differs_from(
+    noted
+  )
+  expect not Standing { ..noted, sha256: each(noted.sha256, none) }.differs_from(noted)
 }

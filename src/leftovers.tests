@@ -1,6 +1,6 @@
 // Builds that follow an interrupted run, whose step may no longer make what it left.
 import server/scenarios {
-  HostProcess, read_file, remove_file, run_command, start_command, wait, write_file,
+  HostProcess, power_loss, read_file, remove_file, run_command, start_command, wait, write_file,
 }
 import ./main
 import ./plan { Step }
@@ -168,5 +168,125 @@ test "what an interrupted run left is distrusted until it's made again or the us
     remove_file("out/g")
     model.check(Build { ..first, maker: :renamed })
     for event in events { model.apply(event) }
+  })
+}
+
+fn reader() -> Step { step("b", "read g; write o", "g", "o") }
+
+// Leaves g half written, and has a build note it.
+fn abandon_g(command: Str = "say half; write g") {
+  declare([step("a", "{command}; die", "", "g")])
+  _ = build(exit_code: 1)
+  expect_g_distrusted()
+}
+
+fn expect_g_distrusted() {
+  declare([reader()])
+  expect build(exit_code: 1) == ["blocked b: {abandoned}"]
+}
+
+test "a step that finishes without one of its old outputs leaves just that one distrusted"
+    with scenarios {
+  in_empty_project(() => {
+    declare([step("a", "write g; write h; die", "", "g h")])
+    _ = build(exit_code: 1)
+    declare([step("a", "write h", "", "h")])
+    _ = build()
+    declare([reader(), step("c", "read h", "h", "")])
+    expect build(exit_code: 1) == ["blocked b: {abandoned}", "ran c: it had no earlier success"]
+  })
+}
+
+test "a step runs again if another's interrupted run left its output, even with the same bytes"
+    with scenarios {
+  maker = step("first", "say half; write g", "", "g")
+  in_empty_project(() => {
+    declare([maker])
+    _ = build()
+    abandon_g()
+    declare([maker])
+    expect build() == ["ran first: output g was left by an interrupted run of a"]
+    expect build() == ["skipped first: nothing changed"]
+  })
+}
+
+test "a step that only links to a leftover is blocked" with scenarios {
+  in_empty_project(() => {
+    abandon_g()
+    declare([step("alias", "link g lib", "", "lib")])
+    expect build(exit_code: 1)[0].starts_with("blocked alias: {abandoned}")
+  })
+}
+
+test "a link that was left stays distrusted when its target changes" with scenarios {
+  in_empty_project(() => {
+    write_file("target", "one")
+    abandon_g("link target g")
+    write_file("target", "two")
+    expect_g_distrusted()
+    as_user("remove g; link target g")
+    expect build() == ["ran b: it had no earlier success"]
+  })
+}
+
+test "a power cut doesn't pass for the user's edit" with scenarios {
+  in_empty_project(() => {
+    abandon_g()
+    power_loss()
+    expect_g_distrusted()
+  })
+}
+
+test "a leftover is followed when its folder is moved and linked to" with scenarios {
+  maker = step("a", "say half; write out/g; follow fate", "", "out/g")
+  user = step("b", "read disk/g", "disk/g", "")
+  in_empty_project(() => {
+    write_file("fate", "die")
+    declare([maker])
+    _ = build(exit_code: 1)
+    as_user("rename out disk; link disk out")
+    declare([user])
+    expect build(exit_code: 1)[0].ends_with("no longer makes it")
+    write_file("fate", "")
+    declare([maker])
+    _ = build()
+    declare([user])
+    _ = build()
+  })
+}
+
+test "a leftover is trusted once it's made again in a folder that a step has just linked"
+    with scenarios {
+  maker = step("a", "write out/g; follow fate", "stamp", "out/g")
+  in_empty_project(() => {
+    for file in ["stamp", "disk/other"] { write_file(file, "") }
+    write_file("fate", "die")
+    declare([maker])
+    _ = build(exit_code: 1)
+    write_file("fate", "")
+    declare([
+      step("configure", "rename out old; link disk out; write stamp", "", "stamp"),
+      maker,
+      step("b", "read out/g", "out/g", ""),
+    ])
+    _ = build()
+    expect build().all(line => line.ends_with(": nothing changed"))
+  })
+}
+
+test "whatever fails during a build, what it half wrote isn't read once its step is gone"
+    with scenarios {
+  set_time_limit(120s)
+  in_empty_project(() => {
+    declare([step("a", "say half; write g; sleep 1; say +half; write g; sync g", "", "g")])
+    _ = simulate(() => run_command(""))
+
+    // It syncs its output, because the simulation may also cut the power after this build.
+    declare([step("b", "read g; write o; sync o", "g", "o")])
+    ended = run_command("")
+
+    // A command whose own write fails has ended by itself.
+    has_failed = read_file(".rebuild/journal")?.contains(`"failed"`) == true
+    if ended.exit_code == 0 and not has_failed { expect read_file("o") == "half+half" }
   })
 }

@@ -73,7 +73,11 @@ type Period = Int where 0 <= it < 5
 // What a step runs, reads and makes in a build from scratch.
 data Made { command: Text, inputs: Map<Text, Text?> = Map(), outputs: Files = Map() }
 
+// An output of an interrupted run. A build that finds no step making it notes whether it's there.
+data HalfWritten { step: Text, was_there: Bool? = none, is_handled: Bool = false }
+
 data Model {
+  half_written: Map<Text, HalfWritten> = Map(),
   sources: List<Source>,
   entries: List<Entry>,
   last_made: Map<Text, Made> = Map(),  // for each step whose last success is known
@@ -104,7 +108,7 @@ fn Entry.step(self, id: Int) -> Step {
 }
 
 // Makes one step, and first makes each file that it reads. It never looks at an old output.
-data Scratch { steps: List<Step>, disk: Files }
+data Scratch { steps: List<Step>, disk: Files, distrusted: Map<Text, Text> }
 
 // Returns none if the step fails, or needs one that fails, or needs itself.
 fn Scratch.make(self, step: Step, depth: Int = 0) -> Made? {
@@ -135,10 +139,11 @@ fn Scratch.make(self, step: Step, depth: Int = 0) -> Made? {
   made
 }
 
-// Returns none if the file can't be made. One that no step makes is a source, and may be missing.
+// Returns none if the file can't be made. One that no step makes is a source, and may be missing,
+// unless an interrupted run left it.
 fn Scratch.contents(self, file: Str, depth: Int) -> (Text?)? {
   maker = @steps.first_where(step => step.outputs.any(output => output == file))
-    else return some(@disk.get(file))
+    else return if @distrusted.has(file) { none } else { some(@disk.get(file)) }
   some((try @make(maker, depth + 1)).outputs.get(file))
 }
 
@@ -159,6 +164,35 @@ fn Model.apply(edit self, id: Id, change: Edit) {
     :take_out_or_put_back => entry.is_taken_out = not entry.is_taken_out
     :spoil_output(output) => write_file(outputs[output].0, "report out0; report out3; fail")
     :remove_output(output) => remove_file(outputs[output].0)
+  }
+
+  if change is :spoil_output(output) | :remove_output(output) {
+    if edit @half_written.get(outputs[output].0) is some(half) {
+      half.is_handled = half.was_there is not none
+    }
+  }
+}
+
+// Returns each file that's distrusted as a build begins, and the step that left it.
+fn Model.review_half_written(edit self, steps: [Step], disk: Files) -> Map<Text, Text> {
+  @half_written.retain(
+    (file, half) => not (half.is_handled and (half.was_there == true or disk.has(file)))
+  )
+
+  for file, edit half in @half_written {
+    is_made = steps.any(step => step.outputs.any(output => output == file))
+    if not is_made and half.was_there is none { half.was_there = disk.has(file) }
+  }
+
+  Map.of_pairs(@half_written.map((file, half) => (Text(file), Text(half.step))))
+}
+
+fn Model.note_runs(edit self) {
+  for run in Diary.runs().filter(run => run.build == Diary.build()) {
+    for file in run.step.outputs {
+      @half_written.swap_remove(file)
+      if run.ended is none { @half_written[file] = HalfWritten { step: run.step.name } }
+    }
   }
 }
 
@@ -212,6 +246,7 @@ fn Model.check_build(edit self, jobs: Int, upset: (Period, Upset)? = none) {
   @save()
   steps = @steps()
   before = witness.read_in_scene(files)
+  distrusted = @review_half_written(steps, before)
   Diary.begin_build(steps)
   process = start_command("-j {jobs}")
   var signal_code: Int? = none
@@ -225,7 +260,8 @@ fn Model.check_build(edit self, jobs: Int, upset: (Period, Upset)? = none) {
 
   exit_code = process.wait_for_exit(1h)
   after = witness.read_in_scene(files)
-  scratch = Scratch { steps, disk: after }
+  @note_runs()
+  scratch = Scratch { steps, disk: after, distrusted }
   expected = steps.map(step => scratch.make(step))
   expect exit_code == (signal_code else if expected.has(none) { 1 } else { 0 })
 
@@ -237,6 +273,7 @@ fn Model.check_build(edit self, jobs: Int, upset: (Period, Upset)? = none) {
     jobs,
     before,
     after,
+    distrusted,
     lines,
     runs: Diary.runs(),
     build: Diary.build(),

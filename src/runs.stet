@@ -7,6 +7,7 @@ const max_tries = 4
 
 type Run {
   before: Map<Text, Look>,  // how the inputs that were known looked before it began
+  outputs: List<Text>,      // as the journal names them
   first_round: Int,
   last_round: Int? = none,
   began: FileTime? = none,
@@ -82,7 +83,8 @@ fn Builder.prepare(edit self, id: Size, cause: Cause, facts: Facts) {
     return @settle(id, :failed(:not_run(e.unquoted())))
   }
 
-  @runs[id] = Run { before, first_round: @round }
+  outputs = @steps[id].outputs.flat_map(output => @names_of_output(output))
+  @runs[id] = Run { before, outputs, first_round: @round }
   @schedule.start(id)
   @starting.push(id)
 }
@@ -103,7 +105,16 @@ fn Builder.start_commands(edit self) {
     }
   }
 
-  claim before Journal.add(_, entries) { entries.all(entry => entry is :started(_)) }
+  // So is each of its outputs.
+  claim before Commands.start(_, id, _, _) {
+    any Journal.add(_, entries) returned _ {
+      (old @runs).get(id) is some(run) and run.is_distrusted_by(entries)
+    }
+  }
+
+  claim before Journal.add(_, entries) {
+    entries.all(entry => entry is :started(_) | :distrusted(_, _))
+  }
 
   // Each step that's due is started.
   claim if succeeds {
@@ -113,7 +124,7 @@ fn Builder.start_commands(edit self) {
   starting = replace(edit @starting, [])
   if starting.is_empty() { return }
 
-  @journal.add(starting.map(id => Entry.started(@steps[id].name)))
+  @journal.add(starting.map(id => Entry.started(@steps[id].name)) + @distrust_outputs(starting))
   began = @viewer.next_tick()
   for id in starting {
     io.print_error("running {@steps[id].name}")
@@ -122,7 +133,35 @@ fn Builder.start_commands(edit self) {
   }
 }
 
+spec fn Run.is_distrusted_by(self, entries: [Entry]) -> Bool {
+  @outputs.all(output => entries.any(entry => entry is :distrusted(file, _) and file == output))
+}
+
+fn Builder.distrust_outputs(self, starting: [Size]) -> List<Entry> {
+  claim result.all(entry => entry is :distrusted(_, _))
+  claim every id in starting { @runs.get(id) is some(run) and run.is_distrusted_by(result) }
+
+  var entries = List<Entry>()
+  for at, id in starting {
+    invariant every done in starting[..at] {
+      @runs.get(done) is some(run) and run.is_distrusted_by(entries)
+    }
+
+    leftover = Leftover { step: @steps[id].name }
+    entries += @runs[id].outputs.map(file => Entry.distrusted(file, leftover))
+  }
+
+  entries
+}
+
 spec fn Builder.name_of(self, ending: Ending) -> Text? { @steps.get(ending.step)?.name }
+
+// Whether the file was an output of a run that ended by itself.
+spec fn Builder.has_finished(self, endings: [Ending], file: Text) -> Bool {
+  endings.any(ending => {
+    ending.is_natural() and @runs.get(ending.step) is some(run) and run.outputs.has(file)
+  })
+}
 
 fn Builder.record(edit self, endings: [Ending]) {
   // A step's mark is only cleared if its command ended by itself, and then it always is.
@@ -137,6 +176,13 @@ fn Builder.record(edit self, endings: [Ending]) {
       if ending.is_natural() {
         @name_of(ending) is some(name) and not @journal.past(name).is_unfinished
       }
+    }
+  }
+
+  // The same goes for trusting a file again.
+  claim every file: Text {
+    if (old @journal).leftovers.has(file) and not @journal.leftovers.has(file) {
+      (old self).has_finished(endings, file)
     }
   }
 
@@ -176,12 +222,18 @@ fn Builder.record(edit self, endings: [Ending]) {
   for at, ending in endings {
     invariant identical(@journal, old @journal) and identical(@steps, old @steps)
     invariant every entry in entries {
-      entry is not :started(_)
-        and endings.any(other => @name_of(other) == entry.step() and other.is_natural())
+      if entry is :trusted(file) {
+        (old self).has_finished(endings, file)
+      } else {
+        entry.is_end()
+          and endings.any(other => @name_of(other) == entry.step() and other.is_natural())
+      }
     }
 
     invariant every other in endings[..at] {
-      if other.is_natural() { entries.any(entry => @name_of(other) == entry.step()) }
+      if other.is_natural() {
+        entries.any(entry => entry.is_end() and @name_of(other) == entry.step())
+      }
     }
 
     attempt = @attempt_of(ending)
@@ -189,6 +241,7 @@ fn Builder.record(edit self, endings: [Ending]) {
 
     // An interrupted run gets no entry, and so stays unfinished.
     if not ending.is_interrupted() {
+      entries += @runs[ending.step].outputs.map(file => Entry.trusted(file))
       entries.push(
         if attempt.failure is none { :succeeded(name, attempt.trace) } else { :failed(name) }
       )
@@ -289,7 +342,9 @@ fn Builder.attempt_of(edit self, ending: Ending) -> Attempt {
       earlier is :unsteady or @held_still(id, name, earlier)
     }
 
-    if content is :unreadable(why) and @maker_of(file) is none {
+    if content is :unreadable(why)
+        and @maker_of(file) is none
+        and @left_on_route(id, file) is none {
       failure = failure else :unreadable(file, why)
     } else {
       trace.inputs[file] = content
@@ -331,15 +386,15 @@ fn Builder.stand_ins(edit self, id: Size, name: Text) -> List<Text> {
   [name] + twins.first_items(1)
 }
 
-// The other steps' outputs that this one's are links to. They count as read, since a link is judged
-// by what it leads to.
+// The other steps' outputs and leftovers that this one's outputs are links to. They count as read,
+// since a link is judged by what it leads to.
 fn Builder.linked_outputs(edit self, id: Size) -> List<Text> {
   claim identical(self, Builder { ..old self, viewer: @viewer }) and @viewer.remembers(old @viewer)
 
   var files = List<Text>()
   for output in @steps[id].outputs {
     for place in @viewer.route(output) {
-      if @makers.get(place) is some(maker) and maker != id {
+      if (@makers.get(place) is some(maker) and maker != id) or @left_at(id, place) is not none {
         files.push(places.shorten(@viewer.root, place))
       }
     }

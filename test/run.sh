@@ -106,7 +106,31 @@ rm die
 build 0
 expect_text out 'a: its last run was interrupted'
 
-# The same, when the command fails while one of its processes is still at work.
+# A killed step is taken out. Its output stays distrusted in a copy, and until it's touched or edited.
+project abandoned <<'END'
+{"steps": [{"name": "a", "command": "echo half > g; kill -9 $$", "outputs": ["g"]}]}
+END
+build 1
+echo '{"steps": [{"name": "b", "command": "cat g > o", "inputs": ["g"], "outputs": ["o"]}]}' > build.json
+touch g
+build 1
+chmod +x g
+cp -RPp "$top/abandoned" "$top/abandoned_copy"
+for folder in abandoned abandoned_copy; do
+  cd "$top/$folder"
+  build 1
+  expect_text out 'blocked b: it needs g from a, which was interrupted and no longer makes it'
+done
+echo mine > g
+touch -r ../abandoned/g g
+build 0
+expect_text o mine
+cd "$top/abandoned"
+touch g
+build 0
+expect_text o half
+
+# A command leaves the bytes of its last success, and fails while one of its processes is at work.
 project deserter <<'END'
 {"steps": [
   {"name": "a", "command": "echo a > a; [ ! -f die ] || { sleep 20 & exit 1; }", "outputs": ["a"]}

@@ -1,0 +1,94 @@
+// The files that interrupted runs left. The journal knows each by its place, spelled from the
+// project's folder, so that it's found under any name and in a copy of the project.
+part of builder
+
+// The interrupted step that left what's at this place, unless the step `id` now makes it.
+fn Builder.left_at(self, id: Int, place: Text) -> Text? {
+  if @makers.get(place) == id { return none }
+  @journal.leftovers.get(places.shorten(@viewer.root, place))?.step
+}
+
+// The interrupted step that left this input of the step `id`, or a link on the way to it.
+fn Builder.left_on_route(edit self, id: Size, file: Str) -> Text? {
+  claim identical(self, Builder { ..old self, viewer: @viewer }) and @viewer.remembers(old @viewer)
+  claim @viewer.routes.get(file) is some(route) and match result {
+    some(name) => route.any(place => @left_at(id, place) == name)
+    none => route.all(place => @left_at(id, place) is none)
+  }
+
+  for place in @viewer.route(file) {
+    if @left_at(id, place) is some(name) { return name }
+  }
+
+  none
+}
+
+// The journal's names for an output: its place, and any older name that's still distrusted.
+fn Builder.names_of_output(self, output: Str) -> List<Text> {
+  route = places.of_output(@viewer.root, output).map(place => places.shorten(@viewer.root, place))
+  route.filter(name => name == route.last() or @journal.leftovers.has(name))
+}
+
+fn Builder.distrusted_output(self, step: Step) -> Distrusted? {
+  if @journal.leftovers.is_empty() { return none }
+
+  for file in step.outputs {
+    for name in @names_of_output(file) {
+      leftover = @journal.leftovers.get(name) else continue
+      return Distrusted { file, step: leftover.step }
+    }
+  }
+
+  none
+}
+
+// Notes each leftover that no step makes, and trusts those that have changed since they were noted.
+fn Builder.review_leftovers(edit self) {
+  claim before Journal.add(_, entries) { entries.all(entry => entry.step() is none) }
+
+  var entries = List<Entry>()
+  for file, leftover in copy @journal.leftovers {
+    place = places.of_output(@viewer.root, file).last() else panic("a route has an end")
+    var kept = leftover
+    if leftover.noted is some(noted) {
+      if @standing(place) is some(now) and now.differs_from(noted) {
+        entries.push(:trusted(file))
+        continue
+      }
+    } else if not @makers.has(place) {
+      kept.noted = @note(place)
+    }
+
+    // Its name changes if a folder above it has been replaced by a link.
+    name = places.shorten(@viewer.root, place)
+    if name != file or kept != leftover { entries.push(:distrusted(name, kept)) }
+    if name != file { entries.push(:trusted(file)) }
+  }
+
+  if not entries.is_empty() { @journal.add(entries) }
+}
+
+fn Builder.note(edit self, place: Str) -> Standing? {
+  standing = try @standing(place)
+
+  // A power cut that undid the run's last writes would look like an edit. A file that can't be
+  // synced is noted all the same, or the user could never reclaim it.
+  if standing.sha256 is not none {
+    io.sync(places.path(place)) catch _ {}
+  }
+
+  io.sync_parent(places.path(place)) catch _ {}
+  standing
+}
+
+// Returns none if the place can't be looked at. A link isn't followed, since what it leads to may
+// be made again without the user's hand.
+fn Builder.standing(edit self, place: Str) -> Standing? {
+  found = file_details.metadata(places.path(place), follow: false) catch _ { return none }
+  var standing = Standing { modified: found?.modified }
+  if found?.kind is some(:file) and @viewer.look(place).content is :bytes(sha256) {
+    standing.sha256 = sha256
+  }
+
+  standing
+}
