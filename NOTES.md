@@ -1,29 +1,9 @@
 # Notes
 
 ## Open questions about the spec
-- **An interrupted run leaves exactly the bytes of the last success. Does the step run again?** Rule 1
-  says no, and rule 2 says yes. We take the safer one: it runs again. A step with no outputs has
-  nothing to distrust, so rule 1 decides.
-- **Does the environment count as an input?** We say no. A change of variables or of compiler reruns
-  nothing, unless it's in the command or in a declared or reported file.
-- **How far does rule 3 reach for an edit during a run?** The builder doesn't see a command's reads, so
-  it goes by contents and file times. An edit after a step has settled is left to the next build. Three
-  kinds of edit are missed, and the wrong output then stays until the step has another reason to run:
-  - A known input, or a link to it, is changed and put back, and the file keeps its old time, as when
-    it's moved away and back.
-  - A known missing input appears and is removed again.
-  - A folder above a file is swapped during the run that first reports it, and files also come or go in
-    the new folder.
-
-  To the builder these look just like a `chmod` of an input, or an output written in the same folder.
-  The alternative is to run all such steps twice, which goes against rule 1.
 - **An interrupted run never wrote g, or I removed it before any build noted it. Is g distrusted?** We
   say yes, since the ticket has it noted "as it stands". So a step that only looks for g, and reports
   that, is blocked until I make g. The alternative is to treat a missing one as a missing source.
-- **A step links an output's folder elsewhere. When is the output known by its new name?** Say that out/
-  is sent to release/. Steps that need out/a always wait for its maker. One that needs release/a only
-  waits once that maker has started, so it may use an old file, against rules 4 and 5, until the next
-  build. The alternative is to look at every output's folder after each command, which slows big builds.
 
 ## Rules that must always hold
 1. A step whose command and inputs are byte for byte the same as at its last success, with its
@@ -38,8 +18,12 @@
 7. A build that succeeds with `-j 1` doesn't fail because the builder ran out of open files at a
    higher -j.
 
+README.md gives the limits to these.
+
 ## Other rules
 - A step is known by its name, so a renamed one runs again. One that's taken out and put back doesn't.
+- An interrupted step with no outputs has nothing to distrust, so it's skipped if it's unchanged since
+  its last success.
 - File names are relative to the folder that the builder is run in, wherever the build file is.
 - An output's name is relative and has no `..`, though its folder may be a link. It can't be the build
   file or on the way to it, be in .rebuild/, or belong to two steps. An unknown field in the build file
