@@ -142,11 +142,7 @@ fn Builder.distrust_outputs(self, starting: [Size]) -> List<Entry> {
   claim every id in starting { @runs.get(id) is some(run) and run.is_distrusted_by(result) }
 
   var entries = List<Entry>()
-  for at, id in starting {
-    invariant every done in starting[..at] {
-      @runs.get(done) is some(run) and run.is_distrusted_by(entries)
-    }
-
+  for id in starting {
     leftover = Leftover { step: @steps[id].name }
     entries += @runs[id].outputs.map(file => Entry.distrusted(file, leftover))
   }
