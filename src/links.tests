@@ -377,6 +377,16 @@ test "/dev/null is an empty file by any route, unlike a folder or another device
   })
 }
 
+test "touching /dev/null doesn't rerun a step that reads it through a linked folder"
+    with scenarios {
+  in_empty_project(() => {
+    declare([step("user", "link /dev devices", "", "")])
+    _ = build()
+    declare([step("use", "touch /dev/null; include devices/null", "", "")])
+    expect build() == ["ran use: it had no earlier success"]
+  })
+}
+
 test "an output can't be a link to /dev/null" with scenarios {
   in_empty_project(() => {
     declare([step("a", "link /dev/null a", "", "a")])

@@ -6,8 +6,6 @@ import system
 
 const max_links = 40  // Linux gives up on a path after this many.
 
-pub const null_device = "/dev/null"
-
 // The build file can run any command, so it's also trusted to name any file.
 pub fn path(name: Str) -> Path { system.any_path(name) }
 
@@ -72,15 +70,16 @@ fn link_target(place: Str) -> Text? {
 pub fn may_have_changed(name: Str, time: system.FileTime) -> Bool {
   require name.starts_with("/")
 
-  if name == null_device { return false }  // It stays empty, whatever its times say.
-
   var at = name, is_nearest = true
   loop {
     found = file_details.metadata(path(at), follow: false) catch _ { return true }
     if found is some(entry) {
       // A file that comes or goes sets both of a folder's times. Renaming the folder sets just one.
       is_refilled = entry.kind is :folder and entry.modified >= time
-      if entry.changed >= time and (is_nearest or not is_refilled) { return true }
+
+      // /dev/null stays empty whatever its times say, and no other device is read.
+      is_changed = entry.changed >= time and entry.kind is not :char_device
+      if is_changed and (is_nearest or not is_refilled) { return true }
       is_nearest = false
     }
 

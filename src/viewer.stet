@@ -74,7 +74,7 @@ pub fn Viewer.look(edit self, name: Str) -> Look {
       :canceled => fail e
       :missing | :not_folder => Look { content: :absent }
       :changed | :busy => Look { content: :unsteady }
-      :not_file if @route(name).last() == places.null_device => Look {
+      :not_file if @route(name).last() == "/dev/null" => Look {
         content: :bytes(codec.hex(Sha256.new().digest())),
         is_null_device: true,
       }
