@@ -1,9 +1,9 @@
 # Notes
 
 ## Open questions about the spec
-- **An interrupted run never wrote g, or I removed it before any build noted it. Is g distrusted?** We
-  say yes, since the ticket has it noted "as it stands". So a step that only looks for g, and reports
-  that, is blocked until I make g. The alternative is to treat a missing one as a missing source.
+- **My target is a link that's skipped, and a step has since been added that makes what it leads to. If
+  that step fails, does the build?** We say yes, though the step that I asked for is current. Otherwise
+  the build would succeed with a wrong or half-written file behind my target, against rules 2 and 4.
 
 ## Rules that must always hold
 1. A step whose command and inputs are byte for byte the same as at its last success, with its
@@ -12,16 +12,25 @@
 2. An interrupted step's output never counts as current, however I edit the build file or the build is
    stopped.
 3. A step that read a stale file runs again.
-4. After a build that succeeds, my outputs are what a build from scratch would have made.
+4. After a build that succeeds, my targets' outputs are what a whole build from scratch would have made.
 5. No more commands run at once than I allowed, and none starts before its declared inputs are made.
-6. The build ends when its commands do, and its account gives a true reason for every step.
+6. The build ends when its commands do, and its account gives a true reason for every needed step.
 7. A build that succeeds with `-j 1` doesn't fail because the builder ran out of open files at a
    higher -j.
+8. A step that isn't needed never runs, and leaving it out never makes its stale or half-written output
+   count as current later.
 
 README.md gives the limits to these.
 
 ## Other rules
 - A step is known by its name, so a renamed one runs again. One that's taken out and put back doesn't.
+- A target's links are followed as they stand when the build starts. One that ends in a slash names a
+  step or a folder, and never a file. `.` is every step that has an output, and an empty target fits
+  nothing. A folder isn't searched for links to outputs that are declared elsewhere.
+- `"default": null` is the same as no default.
+- A link that a step has yet to make or check only brings in that step, since it may come to lead
+  elsewhere. What it leads to brings in its maker once that step has settled.
+- Needed steps get their first turns in the build file's order, however late they were brought in.
 - An interrupted step with no outputs has nothing to distrust, so it's skipped if it's unchanged since
   its last success.
 - File names are relative to the folder that the builder is run in, wherever the build file is.
@@ -42,6 +51,10 @@ README.md gives the limits to these.
   once the file has been noted.
 - A leftover that's a link is released when the link itself is replaced or removed, and not when what it
   leads to changes. A step whose new output is a link to a leftover is blocked.
+- A leftover that's missing when a build finds no step making it is a missing source from that build
+  on. A link that leads nowhere isn't missing.
+- A step that isn't needed still makes its outputs, so its leftovers aren't noted. One that was noted
+  earlier is judged by its time alone in a build that begins without needing its maker.
 - Interruptions that were recorded before leftovers were kept only make their own step run again.
 - A missing declared input blocks its step, even if it was made and then removed in this build. A
   missing reported one doesn't, and the step runs again when it appears.
