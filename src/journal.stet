@@ -24,6 +24,8 @@ pub data Leftover { step: Text, noted: Standing? = none }
 // A missing file has no time, and only a file that can be read has a digest.
 pub data Standing { modified: FileTime?, sha256: Text? = none }
 
+pub fn Standing.is_missing(self) -> Bool { @modified is none }
+
 // Whether the file has been written, touched or removed. A chmod or a copy with its times is none
 // of those.
 pub fn Standing.differs_from(self, noted: Standing) -> Bool {

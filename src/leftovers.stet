@@ -42,7 +42,8 @@ fn Builder.distrusted_output(self, step: Step) -> Distrusted? {
   none
 }
 
-// Notes each leftover that no step makes, and trusts those that have changed since they were noted.
+// Notes each leftover that no step makes, or trusts it if it's missing. Also trusts those that have
+// changed since they were noted.
 fn Builder.review_leftovers(edit self) {
   claim before Journal.add(_, entries) { entries.all(entry => entry.step() is none) }
 
@@ -51,12 +52,17 @@ fn Builder.review_leftovers(edit self) {
     place = places.of_output(@viewer.root, file).last() else panic("a route has an end")
     var kept = leftover
     if leftover.noted is some(noted) {
-      if @standing(place) is some(now) and now.differs_from(noted) {
+      if @standing(place) is some(now)
+          and (now.differs_from(noted) or (now.is_missing() and not @makers.has(place))) {
         entries.push(:trusted(file))
         continue
       }
     } else if not @makers.has(place) {
       kept.noted = @note(place)
+      if kept.noted is some(now) and now.is_missing() {
+        entries.push(:trusted(file))
+        continue
+      }
     }
 
     // Its name changes if a folder above it has been replaced by a link.
@@ -71,13 +77,14 @@ fn Builder.review_leftovers(edit self) {
 fn Builder.note(edit self, place: Str) -> Standing? {
   standing = try @standing(place)
 
-  // A power cut that undid the run's last writes would look like an edit. A file that can't be
-  // synced is noted all the same, or the user could never reclaim it.
+  // A power cut that undid the run's last writes would look like an edit, and one that undid a
+  // removal would bring back half a file. A file that can't be synced is noted all the same, or the
+  // user could never reclaim it.
   if standing.sha256 is not none {
     io.sync(places.path(place)) catch _ {}
   }
 
-  io.sync_parent(places.path(place)) catch _ {}
+  io.sync(places.path(places.nearest_folder(place))) catch _ {}
   standing
 }
 

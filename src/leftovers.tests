@@ -80,7 +80,6 @@ type Events = List<Event> where it.size <= 16
 data Model {
   interrupted: Text? = none,  // the step whose run left the file, while it's distrusted
   is_noted: Bool = false,
-  was_there: Bool = false,   // when it was noted
   is_handled: Bool = false,  // The user has written, touched or removed it since.
 }
 
@@ -114,7 +113,8 @@ fn Build.run(self) -> HostProcess {
 }
 
 fn Model.check(edit self, build: Build) {
-  if @is_noted and @is_handled and (@was_there or is_there()) { self = Model {} }
+  if @is_noted and @is_handled { self = Model {} }
+  if build.making_step() is none and not is_there() { self = Model {} }
 
   process = build.run()
   if build.making_step() is some(maker) {
@@ -138,9 +138,7 @@ fn Model.check(edit self, build: Build) {
   need = "it needs {build.reader.name_of_g} from {maker}"
   expect line.starts_with("blocked use: {need}, which was interrupted and no longer makes it")
   expect process.exit_code() == 1
-  if not @is_noted {
-    self = Model { interrupted: maker, is_noted: true, was_there: is_there() }
-  }
+  if not @is_noted { self = Model { interrupted: maker, is_noted: true } }
 }
 
 fn Model.apply(edit self, event: Event) {
@@ -183,6 +181,39 @@ fn abandon_g(command: Str = "say half; write g") {
 fn expect_g_distrusted() {
   declare([reader()])
   expect build(exit_code: 1) == ["blocked b: {abandoned}"]
+}
+
+test "a leftover that's missing is a missing source at once, even if it was noted as missing"
+    with scenarios {
+  in_empty_project(() => {
+    declare([step("a", "say half; write g; die", "", "g")])
+    _ = build(exit_code: 1)
+    remove_file("g")
+    if each(false, true) {
+      noted = `{"distrusted":["g",{"step":"a","noted":{}}]}`
+      write_file(".rebuild/journal", noted + "\n")
+    }
+
+    declare([reader(), step("r", "report g", "", "")])
+    ended = run_command("-j 1")
+    expect ended.stderr == "running r\n"
+    expect account_lines(ended.stdout)
+      == ["blocked b: input g is missing, and no step makes it", "ran r: it had no earlier success"]
+  })
+}
+
+test "a power cut doesn't bring back a leftover that was released as missing" with scenarios {
+  in_empty_project(() => {
+    declare([
+      step("a", "say half; write out/sub/g; sync out/sub/g; sync out; die", "", "out/sub/g"),
+    ])
+    _ = build(exit_code: 1)
+    declare([])
+    as_user("remove out/sub/g;" + each("", "remove out/sub"))
+    _ = build()
+    power_loss()
+    expect read_file("out/sub/g") is none
+  })
 }
 
 test "a step that finishes without one of its old outputs leaves just that one distrusted"

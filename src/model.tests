@@ -73,8 +73,8 @@ type Period = Int where 0 <= it < 5
 // What a step runs, reads and makes in a build from scratch.
 data Made { command: Text, inputs: Map<Text, Text?> = Map(), outputs: Files = Map() }
 
-// An output of an interrupted run. A build that finds no step making it notes whether it's there.
-data HalfWritten { step: Text, was_there: Bool? = none, is_handled: Bool = false }
+// An output of an interrupted run. A build that finds no step making it notes it.
+data HalfWritten { step: Text, is_noted: Bool = false, is_handled: Bool = false }
 
 data Model {
   half_written: Map<Text, HalfWritten> = Map(),
@@ -167,21 +167,16 @@ fn Model.apply(edit self, id: Id, change: Edit) {
   }
 
   if change is :spoil_output(output) | :remove_output(output) {
-    if edit @half_written.get(outputs[output].0) is some(half) {
-      half.is_handled = half.was_there is not none
-    }
+    if edit @half_written.get(outputs[output].0) is some(half) { half.is_handled = half.is_noted }
   }
 }
 
 // Returns each file that's distrusted as a build begins, and the step that left it.
 fn Model.review_half_written(edit self, steps: [Step], disk: Files) -> Map<Text, Text> {
-  @half_written.retain(
-    (file, half) => not (half.is_handled and (half.was_there == true or disk.has(file)))
-  )
-
+  made = steps.flat_map(step => step.outputs.map(output => Text(output)))
+  @half_written.retain((file, half) => not half.is_handled and (made.has(file) or disk.has(file)))
   for file, edit half in @half_written {
-    is_made = steps.any(step => step.outputs.any(output => output == file))
-    if not is_made and half.was_there is none { half.was_there = disk.has(file) }
+    if not made.has(file) { half.is_noted = true }
   }
 
   Map.of_pairs(@half_written.map((file, half) => (Text(file), Text(half.step))))

@@ -59,6 +59,16 @@ pub fn of_output(root: Str, name: Str) -> List<Text> {
   route(root, folder_of(name)).map(folder => join(folder, name.cut_last('/').1 else name))
 }
 
+// The nearest folder that exists above the place.
+pub fn nearest_folder(place: Str) -> Str {
+  var folder = folder_of(place)
+  while file_details.metadata(path(folder), follow: false)?.kind is not some(:folder) {
+    folder = folder_of(folder)
+  }
+
+  folder
+}
+
 // If a place can't be looked at, nor can the file be read, and that failure is the one reported.
 fn link_target(place: Str) -> Text? {
   target = file_details.link_target(path(place)) catch _ { return none }
