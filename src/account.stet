@@ -1,4 +1,4 @@
-// The final account: a line for each step, saying what became of it and why.
+// The final account: a line for each needed step, saying what became of it and why.
 import printf
 import ./decision { Cause, Failure, LostMaker, Obstacle, Outcome }
 
@@ -23,19 +23,24 @@ table heading(outcome: Outcome?) -> Heading {
   none              => :stopped
 }
 
-pub fn write(stories: [Story]) -> Text {
+pub fn write(stories: [Story], needed: Set<Size>) -> Text {
   var text = ""
-  for story in stories {
+  for id, story in stories {
+    if not needed.has(id) { continue }
     line = "{heading(story.outcome).name.pad_end(7)} {story.name}: {story.reason(stories)}"
     text += printf.replace_control_chars(line) + "\n"
   }
 
-  totals = Heading.all.filter_map(kind => {
-    count = stories.count(story => heading(story.outcome) == kind)
-    if count > 0 { some(", {count.with_commas()} {kind.name}") } else { none }
-  })
+  text += stories.size.with_noun("step", "steps")
+  for kind in Heading.all {
+    text += total(needed.count(id => heading(stories[id].outcome) == kind), kind.name)
+  }
 
-  "{text}{stories.size.with_noun("step", "steps")}{totals.join("")}\n"
+  text + total(stories.size - needed.size, "not needed") + "\n"
+}
+
+fn total(count: Int, label: Str) -> Text {
+  if count > 0 { ", {count.with_commas()} {label}" } else { "" }
 }
 
 fn Story.reason(self, stories: [Story]) -> Text {

@@ -78,7 +78,10 @@ pub fn Builder.build(edit self) {
   }
 }
 
+pub fn Builder.account(self) -> Text { account.write(@stories, @schedule.needed) }
+
 fn Builder.settle_all(edit self) {
+  for id in 0..@steps.size { @schedule.need(id) }
   _ = @viewer.next_tick()
   @review_leftovers()  // After the tick, any touch gives a file a later time than is noted.
   loop {

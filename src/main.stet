@@ -4,7 +4,6 @@
 import cli
 import cores
 import io
-import ./account
 import ./builder { Builder }
 import ./commands
 import ./plan
@@ -35,7 +34,7 @@ fn run(options: Options, stop: Listener) -> u8 {
     }
   }
 
-  as_cleanup(() => io.write_stdout(account.write(build.stories))) catch e {
+  as_cleanup(() => io.write_stdout(build.account())) catch e {
     return io.report(3, "rebuild: the account was lost: {e}")
   }
 

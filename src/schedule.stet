@@ -7,38 +7,50 @@ pub type Jobs = Int where it >= 1, "must be at least 1"
 pub type Schedule {
   step_count: Size,
   pub readonly jobs: Jobs,
+  pub readonly needed: Set<Size> = Set(),  // Only these get turns.
   pub readonly running: Set<Size> = Set(),
-  ready: Deque<Size>,
+  ended: List<Size> = [],
+  untried: Heap<Size> = Heap(),            // the steps that are yet to have their first turn
+  released: Deque<Size> = Deque(),         // the steps that have done waiting
   waiting: Map<Size, Set<Size>> = Map(),   // the steps that each one still waits for
   waiters: Map<Size, List<Size>> = Map(),  // the steps that have ever waited for each one
 }
   claim @running.size <= @jobs
+  claim every step in @running { @needed.has(step) }
 
 pub fn Schedule.new(step_count: Size, jobs: Jobs) -> Schedule {
   claim result.jobs == jobs
 
-  var ready = Deque<Size>()
-  for step in 0..step_count { ready.push_back(step) }
-  Schedule { step_count, jobs, ready }
+  Schedule { step_count, jobs }
 }
+
+// Returns false if the step was needed already.
+pub fn Schedule.need(edit self, step: Size) -> ignorable Bool {
+  if not @needed.add(step) { return false }
+  @untried.push(step, comes_first)
+  true
+}
+
+fn comes_first(step: Size, other: Size) -> Bool { step < other }
 
 pub fn Schedule.has_room(self) -> Bool { @running.size < @jobs }
 
 // Gives a step its turn, which has to end with `wait`, `start` or `settle`.
 pub fn Schedule.next(edit self) -> Size? {
-  if @has_room() { @ready.pop_front() } else { none }
+  if not @has_room() { return none }
+  @ended.pop() else @untried.pop(comes_first) else @released.pop_front()
 }
 
 // The step's next turn comes when all of `makers` have settled.
 pub fn Schedule.wait(edit self, step: Size, take makers: Set<Size>) {
-  require not makers.is_empty()
+  require not makers.is_empty() and @needed.has_all(makers)
 
   for maker in makers { @waiters.get_or_insert(maker, []).push(step) }
   @waiting[step] = makers
 }
 
 pub fn Schedule.start(edit self, step: Size) {
-  require @has_room() and not @running.has(step)
+  require @has_room() and @needed.has(step) and not @running.has(step)
 
   @waiting.swap_remove(step)
   @running.add(step)
@@ -49,7 +61,7 @@ pub fn Schedule.end(edit self, step: Size) {
   require @running.has(step)
 
   @running.swap_remove(step)
-  @ready.push_front(step)
+  @ended.push(step)
 }
 
 // The steps get no more turns in this build, even if they were waiting for each other.
@@ -65,7 +77,7 @@ fn Schedule.release_waiters(edit self, step: Size) {
     makers.swap_remove(step)
     if makers.is_empty() {
       @waiting.swap_remove(waiter)
-      @ready.push_back(waiter)
+      @released.push_back(waiter)
     }
   }
 }
