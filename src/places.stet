@@ -59,6 +59,13 @@ pub fn of_output(root: Str, name: Str) -> List<Text> {
   route(root, folder_of(name)).map(folder => join(folder, name.cut_last('/').1 else name))
 }
 
+// Where a folder's name ends. Returns none if no folder could have that name, or its links loop.
+pub fn of_folder(root: Str, name: Str) -> Text? {
+  if name.is_empty() or name.has(0) { return none }
+  names = route(root, name)
+  if names.size - 1 > max_links { none } else { names.last() }
+}
+
 // The nearest folder that exists above the place.
 pub fn nearest_folder(place: Str) -> Str {
   var folder = folder_of(place)

@@ -26,7 +26,7 @@ pub RepeatedName is Shown {
   fn text(self) -> LogLine { "two steps are named {@name}" }
 }
 
-fn is_file_name(name: Str) -> Bool {
+pub fn is_file_name(name: Str) -> Bool {
   not name.has(0) and name.split('/').last() is some(last) and last is not "" | "." | ".."
 }
 

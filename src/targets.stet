@@ -1,0 +1,51 @@
+// Which steps a target means.
+import system
+import ./places
+import ./plan { Step }
+
+pub data NoMatch { target: Text }
+
+pub NoMatch is Shown {
+  fn text(self) -> LogLine { "no step or output matches {system.unquoted_line(@target)}" }
+}
+
+// `makers` has the step that makes each output, by every name on its route.
+pub fn resolve(targets: [Text], root: Str, steps: [Step], makers: Map<Text, Size>) -> Set<Size> {
+  var by_name = Map<Text, Size>()
+  for id, step in steps { by_name[step.name] = id }
+  by_folder = makers_by_folder(makers)
+
+  var found = Set<Size>()
+  for target in Set.of(targets) {
+    if (by_name.get(target) else maker_of_file(target, root, makers)) is some(id) {
+      found.add(id)
+    } else if places.of_folder(root, target) is some(folder)
+        and by_folder.get(folder) is some(ids) {
+      found.add_all(ids)
+    } else {
+      fail NoMatch { target }
+    }
+  }
+
+  found
+}
+
+// The first maker on the route is the answer, so an output that's a link means the link's maker.
+fn maker_of_file(name: Str, root: Str, makers: Map<Text, Size>) -> Size? {
+  if not plan.is_file_name(name) { return none }
+  places.route(root, name).filter_map(place => makers.get(place)).first()
+}
+
+// For each folder, the steps that have an output anywhere under it.
+fn makers_by_folder(makers: Map<Text, Size>) -> Map<Text, Set<Size>> {
+  var by_folder = Map<Text, Set<Size>>()
+  for place, id in makers {
+    var folder: Str = place
+    while folder != "/" {
+      folder = places.folder_of(folder)
+      by_folder.get_or_insert(folder, Set()).add(id)
+    }
+  }
+
+  by_folder
+}
