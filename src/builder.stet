@@ -17,9 +17,10 @@ import ./plan { Step }
 import ./reports { Report }
 import ./schedule { Jobs, Schedule }
 import ./signals { Listener }
+import ./targets
 import ./viewer { Look, Viewer }
 
-part facts, leftovers, runs
+part facts, leftovers, needs, runs
 
 pub const state_folder = ".rebuild"
 
@@ -28,7 +29,8 @@ pub data Interrupted {}
 pub type Builder {
   steps: List<Step>,
   makers: Map<Text, Size>,
-  pub readonly stories: List<Story>,
+  asked: Set<Size>,  // the steps that have to be current for the build to succeed
+  stories: List<Story>,
   schedule: Schedule,
   journal: Journal,
   viewer: Viewer,
@@ -44,14 +46,27 @@ pub type Builder {
 
 fn state_file(name: Str) -> Path { places.path("{state_folder}/{name}") }
 
-pub fn Builder.new(build_file: Str, take steps: List<Step>, jobs: Jobs, stop: Listener) -> Builder {
+pub fn Builder.new(
+  build_file: Str,
+  take steps: List<Step>,
+  wanted: [Text],
+  jobs: Jobs,
+  stop: Listener,
+) -> Builder {
   var files = Viewer.new(state_file("clock"))
   reserved = files.route(build_file) + files.route(state_folder)
   by_place = makers.by_place(files.root, steps, reserved)
+  asked = if wanted.is_empty() {
+    Set.of(List.filled_by(steps.size, id => Size(id)))
+  } else {
+    targets.resolve(wanted, files.root, steps, by_place)
+  }
+
   io.make_folders(state_file("reports"))
   lock = commands.take_lock(state_file("lock"))
   Builder {
     makers: by_place,
+    asked,
     stories: steps.map(step => Story { name: step.name }),
     schedule: Schedule.new(steps.size, jobs),
     journal: Journal.open(state_file("journal")),
@@ -62,7 +77,7 @@ pub fn Builder.new(build_file: Str, take steps: List<Step>, jobs: Jobs, stop: Li
   }
 }
 
-// Settles every step. If it fails instead, no command is left running.
+// Settles every needed step. If it fails instead, no command is left running.
 pub fn Builder.build(edit self) {
   // So the claims in runs.stet and leftovers.stet cover every start and every entry.
   claim never uses Commands.start except [Builder.start_commands]
@@ -80,15 +95,22 @@ pub fn Builder.build(edit self) {
 
 pub fn Builder.account(self) -> Text { account.write(@stories, @schedule.needed) }
 
+pub fn Builder.has_succeeded(self) -> Bool { @asked.all(id => @stories[id].is_current()) }
+
 fn Builder.settle_all(edit self) {
-  for id in 0..@steps.size { @schedule.need(id) }
+  @bring_in(@asked.keys())
   _ = @viewer.next_tick()
   @review_leftovers()  // After the tick, any touch gives a file a later time than is noted.
   loop {
     while @has_room() and @schedule.next() is some(id) { @take_turn(id, @facts(id)) }
     if not @schedule.running.is_empty() {
       @start_commands()
-      @record(@wait_for_endings())
+      endings = @wait_for_endings()
+      @record(endings)
+      for ending in endings {
+        @bring_in_makers(ending.step, @attempts[ending.step].trace.reported)
+      }
+
       continue
     }
 
@@ -134,6 +156,8 @@ fn Builder.take_turn(edit self, id: Size, facts: Facts) {
     }
   }
 
+  // An input may have come to lead to another maker since the step was brought in.
+  @bring_in_makers(id, facts.pending.map(need => need.file) + facts.lost.map(loss => loss.file))
   match decide(@steps[id], facts) {
     :wait => @schedule.wait(id, Set.of(facts.pending.map(need => need.maker)))
     :run(cause) => @prepare(id, @early_read(id, facts) else cause, facts)

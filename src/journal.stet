@@ -93,6 +93,12 @@ pub fn Journal.open(file: Path) -> Journal {
 
 pub fn Journal.past(self, step: Str) -> Past { @steps.get(step) else Past {} }
 
+pub fn Journal.last_reported(self, step: Str) -> [Text] {
+  past = @steps.get(step) else return []
+  trace = past.last_success else return []
+  trace.reported
+}
+
 // The entries are on the disk when this returns.
 pub fn Journal.add(edit self, entries: [Entry]) {
   claim if succeeds { io.append_lines returned _ }

@@ -1,6 +1,6 @@
-// rebuild [FILE] [-j N]
+// rebuild [FILE] [-j N] [-t TARGET]...
 //
-// Runs the steps of the build file that are out of date, and prints an account of every step.
+// Runs the steps that the targets need and that are out of date, and prints an account of them.
 import cli
 import cores
 import io
@@ -12,17 +12,21 @@ import ./signals { Listener }
 
 // Runs the steps of a build that are out of date.
 data Options {
-  file: cli.File?,  // the build file, if it isn't build.json
-  jobs: Jobs?,      // how many commands may run at once, if not one for each core
+  file: cli.File?,      // the build file, if it isn't build.json
+  jobs: Jobs?,          // how many commands may run at once, if not one for each core
+  targets: List<Text>,  // a step, an output or a folder of outputs to build
 }
 
-Options is cli.Cli { file as "FILE", jobs as "-j --jobs" }
+Options is cli.Cli {
+  file as "FILE", jobs as "-j --jobs", targets as "-t --target TARGET"
+}
 
 fn run(options: Options, stop: Listener) -> u8 {
   file: Path = options.file?.path() else "build.json"
   source = io.read(file) catch e { return io.report(2, "rebuild: {e}") }
   steps = plan.parse(source) catch e { return io.report(2, "rebuild: {file.display()}: {e}") }
-  var build = Builder.new(file.display(), steps, options.jobs else cores.count(), stop) catch e {
+  jobs = options.jobs else cores.count()
+  var build = Builder.new(file.display(), steps, options.targets, jobs, stop) catch e {
     return io.report(2, "rebuild: {e}")
   }
 
@@ -38,7 +42,7 @@ fn run(options: Options, stop: Listener) -> u8 {
     return io.report(3, "rebuild: the account was lost: {e}")
   }
 
-  if exit_code == 0 and not build.stories.all(story => story.is_current()) { 1 } else { exit_code }
+  if exit_code == 0 and not build.has_succeeded() { 1 } else { exit_code }
 }
 
 fn main() -> u8 {

@@ -8,7 +8,7 @@ import ./project { step }
 fn slow_to_notice() -> u8 {
   listen(1m, stop => {
     {
-      var build = Builder.new("build.json", [step("a", "sleep 2; write a", "", "a")], 1, stop)
+      var build = Builder.new("build.json", [step("a", "sleep 2; write a", "", "a")], [], 1, stop)
       build.build()
     } catch _ {}
 

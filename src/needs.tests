@@ -1,0 +1,157 @@
+// Builds that ask for only some of the steps.
+import server/scenarios {
+  CommandResult, read_file, remove_file, run_command, start_command, wait, write_file,
+}
+import ./main
+import ./plan { Step }
+import ./project { build, declare, step }
+
+fn with_project(steps: [Step], scene: fn()) {
+  scenarios.run(main.main, autostart: false, other_programs: _ => project.shell(), () => {
+    declare(steps)
+    scene()
+  })
+}
+
+// Builds, and returns the whole account.
+fn account_of(arguments: Str, exit_code: Int = 0) -> List<Text> {
+  ended = run_command("-j 1 {arguments}")
+  expect ended.exit_code == exit_code
+  ended.stdout.lines().map(line => Text(line))
+}
+
+// Builds, and returns each step's heading and name.
+fn outcomes(arguments: Str, exit_code: Int = 0) -> Text {
+  build("-j 1 {arguments}", exit_code).map(line => Text(line.cut(':').0)).join(", ")
+}
+
+fn as_user(command: Str) {
+  expect run_command("-c '{command}'", program: "sh").exit_code == 0
+}
+
+test "a target that fits nothing is refused before anything runs" with scenarios {
+  with_project([step("a", "write a", "", "a")], () => {
+    expect run_command("-t a -t 'no such/file'")
+      == CommandResult { exit_code: 2, stderr: "rebuild: no step or output matches no such/file\n" }
+    expect read_file("a") is none
+  })
+}
+
+test "a report brings in a maker and all that it needs, and the others harm nothing"
+    with scenarios {
+  steps = [
+    step("tool", "say new; write tool", "", "tool"),
+    step("gen", "read tool; write h", "tool", "h"),
+    step("use", "include h; write result", "", "result"),
+    step("deploy", "write deployed", "result", "deployed"),
+    step("loop", "write x", "x", "x"),
+    step("lacking", "write y", "nowhere", "y"),
+  ]
+
+  with_project(steps, () => {
+    if each(false, true) { write_file("h", "stale") }
+    expect outcomes("-t result") == "ran tool, ran gen, ran use"
+    expect read_file("result") == "new" and read_file("deployed") is none
+    expect account_of("--target use").last() == "6 steps, 3 skipped, 3 not needed"
+  })
+}
+
+test "the makers of a blocked step's other inputs are needed all the same" with scenarios {
+  steps = [
+    step("broken", "fail", "", "x"),
+    step("use", "write result", "x nowhere y", "result"),
+    step("other", "write y", "", "y"),
+  ]
+
+  with_project(steps, () => {
+    expect outcomes("-t use", exit_code: 1) == "failed broken, blocked use, ran other"
+  })
+}
+
+test "a step that's left out stays interrupted, and its leftover isn't noted" with scenarios {
+  steps = [
+    step("r", "include g; write p", "", "p"),
+    step("a", "say half; write g; follow fate; remove g; say whole; write g", "", "g"),
+    step("x", "#", "", ""),
+    step("loop", "write x", "x", "x"),
+  ]
+
+  with_project(steps, () => {
+    write_file("fate", "die")
+    expect account_of("-t x -t g -t a", exit_code: 1) == [
+      "failed  a: exit code 137 (it had to run because it had no earlier success)",
+      "ran     x: it had no earlier success",
+      "4 steps, 1 ran, 1 failed, 2 not needed",
+    ]
+    expect outcomes("-t x") == "skipped x" and read_file("g") == "half"
+    write_file("g", "mine")
+    write_file("fate", "")
+    if each(false, true) {
+      declare(steps[..1])
+      expect outcomes("-t p", exit_code: 1) == "blocked r"
+      return
+    }
+
+    expect account_of("-t p") == [
+      "ran     r: it had no earlier success; then again because it read g before a had made it",
+      "ran     a: its last run was interrupted",
+      "4 steps, 2 ran, 2 not needed",
+    ]
+    expect read_file("g") == "whole" and read_file("p") == "whole"
+  })
+}
+
+test "each link's maker is needed, but not the maker of where a stale link led" with scenarios {
+  steps = [
+    step("use", "read alias; write result", "alias", "result"),
+    step("outer", "link middle alias", "", "alias"),
+    step("inner", "link new middle", "", "middle"),
+    step("new", "say new; write new", "", "new"),
+    step("old", "say old; write old", "", "old"),
+  ]
+
+  with_project(steps, () => {
+    as_user(each("#", "link old alias"))
+    expect outcomes("-t use") == "ran use, ran outer, ran inner, ran new"
+    expect read_file("result") == "new"
+  })
+}
+
+test "an input that's linked elsewhere during the build brings in its new maker" with scenarios {
+  steps = [
+    step("use", "read out/a; write result", "stamp out/a", "result"),
+    step("configure", "link release out; write stamp", "", "stamp"),
+    step("gen", "say fresh; write release/a", "", "release/a"),
+  ]
+
+  with_project(steps, () => {
+    write_file("release/a", "stale")
+    expect outcomes("-t use") == "ran use, ran configure, ran gen"
+    expect read_file("result") == "fresh"
+  })
+}
+
+test "a build that's stopped accounts for needed steps that have had no turn" with scenarios {
+  steps = [
+    step("slow", "sleep 10; write s", "", "s"),
+    step("use", "include h; write result", "s", "result"),
+    step("gen", "write h", "tool", "h"),
+    step("tool", "write tool", "", "tool"),
+    step("other", "write o", "", "o"),
+  ]
+
+  with_project(steps, () => {
+    _ = build()
+    remove_file("s")
+    process = start_command("-j 1 -t use")
+    wait(1s)
+    process.signal(:int)
+    expect process.wait_for_exit(5s) == 130
+    expect process.stdout().lines()[1..] == [
+      "stopped use: the build was stopped first",
+      "stopped gen: the build was stopped first",
+      "stopped tool: the build was stopped first",
+      "5 steps, 4 stopped, 1 not needed",
+    ]
+  })
+}
