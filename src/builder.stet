@@ -13,11 +13,11 @@ import ./journal { Entry, Journal, Leftover, Standing }
 import ./makers
 import ./open_files { OpenFiles }
 import ./places
-import ./plan { Step }
+import ./plan { BuildFile, Step }
 import ./reports { Report }
 import ./schedule { Jobs, Schedule }
 import ./signals { Listener }
-import ./targets
+import ./targets { Request }
 import ./viewer { Look, Viewer }
 
 part facts, leftovers, needs, runs
@@ -48,32 +48,27 @@ fn state_file(name: Str) -> Path { places.path("{state_folder}/{name}") }
 
 pub fn Builder.new(
   build_file: Str,
-  take steps: List<Step>,
-  wanted: [Text],
+  take declared: BuildFile,
+  request: Request,
   jobs: Jobs,
   stop: Listener,
 ) -> Builder {
   var files = Viewer.new(state_file("clock"))
   reserved = files.route(build_file) + files.route(state_folder)
-  by_place = makers.by_place(files.root, steps, reserved)
-  asked = if wanted.is_empty() {
-    Set.of(List.filled_by(steps.size, id => Size(id)))
-  } else {
-    targets.resolve(wanted, files.root, steps, by_place)
-  }
-
+  by_place = makers.by_place(files.root, declared.steps, reserved)
+  asked = targets.asked_for(request, declared, files.root, by_place)
   io.make_folders(state_file("reports"))
   lock = commands.take_lock(state_file("lock"))
   Builder {
     makers: by_place,
     asked,
-    stories: steps.map(step => Story { name: step.name }),
-    schedule: Schedule.new(steps.size, jobs),
+    stories: declared.steps.map(step => Story { name: step.name }),
+    schedule: Schedule.new(declared.steps.size, jobs),
     journal: Journal.open(state_file("journal")),
     viewer: files,
     commands: Commands.new(lock),
     stop,
-    steps,
+    steps: declared.steps,
   }
 }
 

@@ -1,4 +1,4 @@
-// rebuild [FILE] [-j N] [-t TARGET]...
+// rebuild [FILE] [-j N] [-t TARGET]... [--all]
 //
 // Runs the steps that the targets need and that are out of date, and prints an account of them.
 import cli
@@ -6,27 +6,33 @@ import cores
 import io
 import ./builder { Builder }
 import ./commands
-import ./plan
+import ./plan { Targets }
 import ./schedule { Jobs }
 import ./signals { Listener }
+import ./targets { Request }
 
 // Runs the steps of a build that are out of date.
 data Options {
   file: cli.File?,      // the build file, if it isn't build.json
   jobs: Jobs?,          // how many commands may run at once, if not one for each core
   targets: List<Text>,  // a step, an output or a folder of outputs to build
-}
+  all: Bool,            // build every step, despite the build file's default
+} where not all or targets.is_empty(), "--all can't be used with -t"
 
 Options is cli.Cli {
   file as "FILE", jobs as "-j --jobs", targets as "-t --target TARGET"
 }
 
+fn Options.request(self) -> Request {
+  if Targets.of(@targets) is some(given) { :only(given) } else if @all { :all } else { :usual }
+}
+
 fn run(options: Options, stop: Listener) -> u8 {
   file: Path = options.file?.path() else "build.json"
   source = io.read(file) catch e { return io.report(2, "rebuild: {e}") }
-  steps = plan.parse(source) catch e { return io.report(2, "rebuild: {file.display()}: {e}") }
+  declared = plan.parse(source) catch e { return io.report(2, "rebuild: {file.display()}: {e}") }
   jobs = options.jobs else cores.count()
-  var build = Builder.new(file.display(), steps, options.targets, jobs, stop) catch e {
+  var build = Builder.new(file.display(), declared, options.request(), jobs, stop) catch e {
     return io.report(2, "rebuild: {e}")
   }
 

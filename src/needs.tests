@@ -1,4 +1,5 @@
 // Builds that ask for only some of the steps.
+import json
 import server/scenarios {
   CommandResult, read_file, remove_file, run_command, start_command, wait, write_file,
 }
@@ -152,6 +153,85 @@ test "a build that's stopped accounts for needed steps that have had no turn" wi
       "stopped gen: the build was stopped first",
       "stopped tool: the build was stopped first",
       "5 steps, 4 stopped, 1 not needed",
+    ]
+  })
+}
+
+fn declare_with_default(targets: [Text], steps: [Step]) {
+  write_file(
+    "build.json",
+    "\{\"default\": {json.encode(targets)}, \"steps\": {json.encode(steps)}}",
+  )
+}
+
+test "--all with -t is refused, and so is a wrong default, even if it isn't used" with scenarios {
+  steps = [step("a", "write a", "", "a")]
+  with_project(steps, () => {
+    expect account_of("--all -t a", exit_code: 2) == []
+    arguments = each("", "--all", "-t a")
+    declare_with_default([], steps)
+    expect account_of(arguments, exit_code: 2) == []
+    declare_with_default(["a", "nope"], steps)
+    expect run_command(arguments)
+      == CommandResult { exit_code: 2, stderr: "rebuild: no step or output matches nope\n" }
+    expect read_file("a") is none
+  })
+}
+
+test "a project is built a target at a time, by default, and as a whole" with scenarios {
+  steps = [
+    step("cc", "follow m.c; write out/m.o", "m.c", "out/m.o"),
+    step("link", "read out/m.o; write bin/app", "out/m.o", "bin/app"),
+    step("header", "follow v.txt; write gen/v.h", "v.txt", "gen/v.h"),
+    step("manual", "read gen/v.h; write doc/html/index", "gen/v.h", "doc/html/index"),
+    step("lint", "read m.c; write docs/lint", "m.c", "docs/lint"),
+  ]
+
+  with_project(steps, () => {
+    declare_with_default(["./bin/app"], steps)
+    write_file("m.c", "include gen/v.h")
+    write_file("v.txt", "say 1")
+    expect account_of("-t link") == [
+      "ran     cc: it had no earlier success; then again because it read gen/v.h before header had made it",
+      "ran     link: it had no earlier success",
+      "ran     header: it had no earlier success",
+      "5 steps, 3 ran, 2 not needed",
+    ]
+    expect read_file("bin/app") == "1" and read_file("doc/html/index") is none
+
+    write_file("v.txt", "say 2")
+    expect account_of("-t doc") == [
+      "ran     header: input v.txt changed",
+      "ran     manual: it had no earlier success",
+      "5 steps, 2 ran, 3 not needed",
+    ]
+    expect read_file("bin/app") == "1" and read_file("doc/html/index") == "2"
+
+    expect account_of("") == [
+      "ran     cc: input gen/v.h changed",
+      "ran     link: input out/m.o changed",
+      "skipped header: nothing changed",
+      "5 steps, 2 ran, 1 skipped, 2 not needed",
+    ]
+    expect read_file("bin/app") == "2"
+
+    write_file("v.txt", "fail")
+    write_file("m.c", "include plain.h")
+    write_file("plain.h", "3")
+    expect account_of("--target bin/app") == [
+      "ran     cc: input m.c changed",
+      "ran     link: input out/m.o changed",
+      "failed  header: exit code 1 (it had to run because input v.txt changed)",
+      "5 steps, 2 ran, 1 failed, 2 not needed",
+    ]
+    expect account_of("-t lint -t nope", exit_code: 2) == []
+    expect account_of("--all", exit_code: 1) == [
+      "skipped cc: nothing changed",
+      "skipped link: nothing changed",
+      "failed  header: exit code 1 (it had to run because input v.txt changed)",
+      "blocked manual: it needs gen/v.h from header, which failed",
+      "ran     lint: it had no earlier success",
+      "5 steps, 1 ran, 2 skipped, 1 failed, 1 blocked",
     ]
   })
 }

@@ -1,4 +1,4 @@
-// The build file: the steps, as their author declared them.
+// The build file: the steps and the default targets, as their author declared them.
 import json { Json }
 
 pub type StepName = Text where not it.is_blank(), "can't be blank"
@@ -18,7 +18,9 @@ pub data Step is Json {
 
 pub spec fn Step.declares(self, file: Str) -> Bool { @inputs.any(input => input == file) }
 
-data BuildFile is Json { steps: List<Step> }
+pub type Targets = List<Text> where not it.is_empty(), "can't be empty"
+
+pub data BuildFile is Json { steps: List<Step>, default: Targets? = none }
 
 pub data RepeatedName { name: Text }
 
@@ -34,12 +36,12 @@ fn is_inside_project(name: Str) -> Bool {
   not name.starts_with("/") and not name.split('/').has("..")
 }
 
-pub fn parse(source: [u8]) -> List<Step> {
+pub fn parse(source: [u8]) -> BuildFile {
   file = json.decode_strict<BuildFile>(source)
   var names = Set<Text>()
   for step in file.steps {
     if not names.add(step.name) { fail RepeatedName { name: step.name } }
   }
 
-  file.steps
+  file
 }

@@ -1,4 +1,4 @@
-fn parse_steps(steps: Str) -> List<Step> { parse(`{"steps": [` + steps + "]}") }
+fn parse_steps(steps: Str) -> List<Step> { parse(`{"steps": [` + steps + "]}").steps }
 
 test "a step has a command, and may have inputs and outputs" {
   expect parse_steps("") == []
@@ -22,4 +22,11 @@ test "an output is a file inside the project" {
   expect parse_steps(
     `{"name": "a", "command": "x", "outputs": [` + output + "]}"
   ) fails json.Error { path: "steps[0].outputs[0]", .. }
+}
+
+test "a build file may have default targets, but not an empty list of them" {
+  expect parse(`{"steps": []}`).default is none
+  expect parse(`{"default": null, "steps": []}`).default is none
+  expect parse(`{"default": ["bin", "lint"], "steps": []}`).default == ["bin", "lint"]
+  expect parse(`{"default": [], "steps": []}`) fails json.Error { path: "default", .. }
 }

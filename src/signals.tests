@@ -1,6 +1,7 @@
 import tasks
 import server/scenarios { start_command, wait }
 import ./builder { Builder }
+import ./plan { BuildFile }
 import ./project { step }
 
 // Builds without being canceled at a signal, as a real build does until it next waits. Prints
@@ -8,7 +9,8 @@ import ./project { step }
 fn slow_to_notice() -> u8 {
   listen(1m, stop => {
     {
-      var build = Builder.new("build.json", [step("a", "sleep 2; write a", "", "a")], [], 1, stop)
+      declared = BuildFile { steps: [step("a", "sleep 2; write a", "", "a")] }
+      var build = Builder.new("build.json", declared, :all, 1, stop)
       build.build()
     } catch _ {}
 

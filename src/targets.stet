@@ -1,7 +1,9 @@
-// Which steps a target means.
+// Which steps are asked for.
 import system
 import ./places
-import ./plan { Step }
+import ./plan { BuildFile, Step, Targets }
+
+pub type Request = usual | all | only(Targets)
 
 pub data NoMatch { target: Text }
 
@@ -10,7 +12,24 @@ pub NoMatch is Shown {
 }
 
 // `makers` has the step that makes each output, by every name on its route.
-pub fn resolve(targets: [Text], root: Str, steps: [Step], makers: Map<Text, Size>) -> Set<Size> {
+pub fn asked_for(
+  request: Request,
+  file: BuildFile,
+  root: Str,
+  makers: Map<Text, Size>,
+) -> Set<Size> {
+  // A default that fits nothing is refused even when it isn't used.
+  usual = file.default.map(targets => resolve(targets, root, file.steps, makers))
+  match request {
+    :usual => usual else every_step(file.steps)
+    :all => every_step(file.steps)
+    :only(targets) => resolve(targets, root, file.steps, makers)
+  }
+}
+
+fn every_step(steps: [Step]) -> Set<Size> { Set.of(List.filled_by(steps.size, id => Size(id))) }
+
+fn resolve(targets: [Text], root: Str, steps: [Step], makers: Map<Text, Size>) -> Set<Size> {
   var by_name = Map<Text, Size>()
   for id, step in steps { by_name[step.name] = id }
   by_folder = makers_by_folder(makers)
