@@ -158,7 +158,11 @@ fn Builder.take_turn(edit self, id: Size, facts: Facts) {
     :run(cause) => @prepare(id, @early_read(id, facts) else cause, facts)
     :settle(:blocked(:missing(file))) => @settle(id, :blocked(@explain_absence(file)))
     :settle(outcome) => {
-      if outcome is :up_to_date { @stories[id].remade_input = @remade_input(facts) }
+      if outcome is :up_to_date {
+        @stories[id].remade_input = @remade_input(facts)
+        @bring_in_linked(id)
+      }
+
       @settle(id, outcome)
     }
   }

@@ -25,6 +25,18 @@ fn Builder.bring_in_makers(edit self, id: Size, files: [Text]) {
   @bring_in(@next_makers(id, files))
 }
 
+// A skipped step's output may be a link to a file that had no maker when the step last ran, and so
+// wasn't reported. The output is only right once that file has been made.
+fn Builder.bring_in_linked(edit self, id: Size) {
+  if @asked.size == @steps.size { return }
+
+  for output in copy @steps[id].outputs {
+    found = @other_makers(id, output)
+    @bring_in(found)
+    if @asked.has(id) { @asked.extend(found) }
+  }
+}
+
 // For each input of the step `id`, the first other step on its route that's yet to settle. If that
 // one makes a link, it may send it elsewhere, so what comes after it has to wait for a later turn.
 fn Builder.next_makers(edit self, id: Size, files: [Text]) -> List<Size> {

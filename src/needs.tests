@@ -118,6 +118,24 @@ test "each link's maker is needed, but not the maker of where a stale link led" 
   })
 }
 
+test "a target that's a skipped link isn't left leading to a stale or half-written file"
+    with scenarios {
+  alias = step("alias", "link lib.1 lib", "", "lib")
+  with_project([alias], () => {
+    write_file("lib.1", "by hand")
+    _ = build()
+    if each(false, true) {
+      declare([alias, step("library", "say made; write lib.1", "", "lib.1")])
+      expect outcomes("-t lib") == "skipped alias, ran library"
+      as_user("read lib; write seen")
+      expect read_file("seen") == "made"
+    } else {
+      declare([alias, step("library", "say half; write lib.1; die", "", "lib.1")])
+      expect outcomes("-t lib", exit_code: 1) == "skipped alias, failed library"
+    }
+  })
+}
+
 test "an input that's linked elsewhere during the build brings in its new maker" with scenarios {
   steps = [
     step("use", "read out/a; write result", "stamp out/a", "result"),
