@@ -93,6 +93,9 @@ fn Builder.note(edit self, place: Str) -> Standing? {
 fn Builder.standing(edit self, place: Str) -> Standing? {
   found = file_details.metadata(places.path(place), follow: false) catch _ { return none }
   var standing = Standing { modified: found?.modified }
+
+  // The files of a step that isn't needed aren't hashed.
+  if @makers.get(place) is some(maker) and not @schedule.needed.has(maker) { return standing }
   if found?.kind is some(:file) and @viewer.look(place).content is :bytes(sha256) {
     standing.sha256 = sha256
   }

@@ -30,6 +30,8 @@ expect_totals 0 '1,001 steps, 1,001 skipped'
 echo 1001 >> src/1000
 expect_totals 0 '1,001 steps, 2 ran, 999 skipped'
 seq 1001 | cmp - all
+expect_totals 0 '1,001 steps, 1,000 skipped, 1 not needed' -t out
+expect_totals 0 '1,001 steps, 1,001 skipped' -t all
 
 {
   echo '{"steps": [{"name": "c0", "command": "true", "inputs": ["c100000"], "outputs": ["c0"]}'
@@ -39,6 +41,7 @@ seq 1001 | cmp - all
   echo ']}'
 } > cycle.json
 expect_totals 1 '100,001 steps, 100,001 blocked' cycle.json
+expect_totals 1 '100,001 steps, 100,001 blocked' cycle.json -t c7
 
 echo '{"steps": [{"name": "check", "command": "true", "inputs": ["huge"]}]}' > huge.json
 truncate -s 300M huge
