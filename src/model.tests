@@ -237,13 +237,35 @@ fn Model.disturb(edit self, process: HostProcess, upset: Upset) {
   }
 }
 
-fn Model.check_build(edit self, jobs: Int, upset: (Period, Upset)? = none) {
+// The steps that the latest build needed, in the ticket's words, going by what the commands did.
+fn needed_steps(steps: [Step], asked: [Step]) -> List<Step> {
+  var needed = copy asked
+  for _ in steps {
+    inputs = needed.flat_map(step => all_inputs(step))
+    needed = steps.filter(step => needed.has(step) or step.outputs.any(file => inputs.has(file)))
+  }
+
+  needed
+}
+
+fn all_inputs(step: Step) -> List<Text> {
+  runs = Diary.runs().filter(run => run.step.name == step.name)
+  last_success = runs.last_where(run => run.build < Diary.build() and run.exit_code == 0)
+  step.inputs.map(file => Text(file))
+    + (last_success?.reported else [])
+    + runs.filter(run => run.build == Diary.build()).flat_map(run => run.reported)
+}
+
+// Asks for those of the `wanted` steps that are in the build file, or for every step if none is.
+fn Model.check_build(edit self, jobs: Int, upset: (Period, Upset)? = none, wanted: [Id] = []) {
   @save()
   steps = @steps()
+  chosen = steps.filter(step => wanted.any(id => step.name == "s{id}"))
+  asked = if chosen.is_empty() { steps } else { chosen }
   before = witness.read_in_scene(files)
   distrusted = @review_half_written(steps, before)
   Diary.begin_build(steps)
-  process = start_command("-j {jobs}")
+  process = start_command("-j {jobs}" + chosen.map(step => " -t {step.name}").join(""))
   var signal_code: Int? = none
   if upset is some((period, kind)) {
     wait(10s * period + 5s)
@@ -257,14 +279,15 @@ fn Model.check_build(edit self, jobs: Int, upset: (Period, Upset)? = none) {
   after = witness.read_in_scene(files)
   @note_runs()
   scratch = Scratch { steps, disk: after, distrusted }
-  expected = steps.map(step => scratch.make(step))
-  expect exit_code == (signal_code else if expected.has(none) { 1 } else { 0 })
+  can_be_made = asked.all(step => scratch.make(step) is not none)
+  expect exit_code == (signal_code else if can_be_made { 0 } else { 1 })
+  needed = needed_steps(steps, asked)
 
   // A build that's killed gives no account, so the next one shows what it kept.
   was_killed = signal_code == Upset.kill.exit_code
   lines = if was_killed { [] } else { account_lines(process.stdout()) }
   evidence = Evidence {
-    steps,
+    steps: needed,
     jobs,
     before,
     after,
@@ -274,12 +297,17 @@ fn Model.check_build(edit self, jobs: Int, upset: (Period, Upset)? = none) {
     build: Diary.build(),
   }
 
+  for step in steps.filter(step => not needed.has(step)) {
+    expect evidence.runs_of(step).is_empty()
+    expect step.outputs.all(file => after.get(file) == before.get(file))
+  }
+
   if not was_killed { evidence.check() }
-  for at, step in steps {
+  for at, step in needed {
     if was_killed or (signal_code is not none and lines[at].starts_with("stopped")) {
       if not evidence.runs_of(step).is_empty() { @last_made.swap_remove(step.name) }
     } else {
-      @check_step(step, lines[at], expected[at], evidence)
+      @check_step(step, lines[at], scratch.make(step), evidence)
     }
   }
 }
@@ -354,6 +382,24 @@ test "so do builds that are stopped part way, or whose sources are edited meanwh
     for (id, change, period, upset) in rounds {
       model.apply(id, change)
       model.check_build(jobs, (period, upset))
+    }
+
+    model.check_build(jobs)
+  })
+}
+
+type Wanted = List<Id> where it.size <= 2
+
+test "so do builds of a few targets, which leave the other steps alone" (
+  rounds: List<(Id, Edit, Wanted, (Period, Upset)?)>,
+  is_serial: Bool,
+) with scenarios {
+  set_time_limit(120s)
+  jobs = if is_serial { 1 } else { 3 }
+  with_model((edit model) => {
+    for (id, change, wanted, upset) in rounds {
+      model.apply(id, change)
+      model.check_build(jobs, upset, wanted)
     }
 
     model.check_build(jobs)
