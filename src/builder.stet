@@ -90,7 +90,11 @@ pub fn Builder.build(edit self) {
 
 pub fn Builder.account(self) -> Text { account.write(@stories, @schedule.needed) }
 
-pub fn Builder.has_succeeded(self) -> Bool { @asked.all(id => @stories[id].is_current()) }
+pub fn Builder.has_succeeded(self) -> Bool {
+  claim result == every id in @asked { @stories.get(id)?.outcome is some(:built | :up_to_date) }
+
+  @asked.all(id => @stories[id].is_current())
+}
 
 fn Builder.settle_all(edit self) {
   @bring_in(@asked.keys())

@@ -17,6 +17,9 @@ pub type Schedule {
 }
   claim @running.size <= @jobs
   claim every step in @running { @needed.has(step) }
+  claim every method {
+    every step in old @needed { @needed.has(step) }
+  }
 
 pub fn Schedule.new(step_count: Size, jobs: Jobs) -> Schedule {
   claim result.jobs == jobs
@@ -24,11 +27,24 @@ pub fn Schedule.new(step_count: Size, jobs: Jobs) -> Schedule {
   Schedule { step_count, jobs }
 }
 
-// Returns false if the step was needed already.
-pub fn Schedule.need(edit self, step: Size) -> ignorable Bool {
-  if not @needed.add(step) { return false }
-  @untried.push(step, comes_first)
-  true
+// Returns those of the steps that weren't needed already.
+pub fn Schedule.need(edit self, steps: [Size]) -> ignorable List<Size> {
+  claim every step: Size {
+    @needed.has(step) == ((old @needed).has(step) or steps.has(step))
+  }
+
+  claim every step: Size {
+    result.has(step) == (steps.has(step) and not (old @needed).has(step))
+  }
+
+  var added = List<Size>()
+  for step in steps {
+    if not @needed.add(step) { continue }
+    @untried.push(step, comes_first)
+    added.push(step)
+  }
+
+  added
 }
 
 fn comes_first(step: Size, other: Size) -> Bool { step < other }

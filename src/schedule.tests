@@ -1,6 +1,6 @@
 fn all_needed(step_count: Size) -> Schedule {
   var schedule = Schedule.new(step_count, 2)
-  for step in 0..step_count { schedule.need(step) }
+  for step in 0..step_count { schedule.need([step]) }
   schedule
 }
 
@@ -46,12 +46,12 @@ test "settling a cycle gives turns only to the steps outside it" {
 
 test "only needed steps get turns, and first turns go in order, however late a step is needed" {
   var schedule = Schedule.new(5, 2)
-  for step in [4, 1, 2, 1] { schedule.need(step) }
+  schedule.need([4, 1, 2, 1])
   expect schedule.next() == 1
   schedule.wait(1, Set.of([2]))
   expect schedule.next() == 2
   schedule.settle([2])
-  expect schedule.need(0) and not schedule.need(2)
+  expect schedule.need([0, 2]) == [0]
   for step in [0, 4, 1] { expect schedule.next() == step }
   expect schedule.next() is none
 }
