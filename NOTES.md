@@ -30,6 +30,7 @@ README.md gives the limits to these.
 - `"default": null` is the same as no default.
 - A link that a step has yet to make or check only brings in that step, since it may come to lead
   elsewhere. What it leads to brings in its maker once that step has settled.
+- A run's report is read when it ends, so one that's stopped with the build brings in no maker.
 - Needed steps get their first turns in the build file's order, however late they were brought in.
 - An interrupted step with no outputs has nothing to distrust, so it's skipped if it's unchanged since
   its last success.
