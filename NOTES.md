@@ -1,9 +1,8 @@
 # Notes
 
 ## Open questions about the spec
-- **My target is a link that's skipped, and a step has since been added that makes what it leads to. If
-  that step fails, does the build?** We say yes, though the step that I asked for is current. Otherwise
-  the build would succeed with a wrong or half-written file behind my target, against rules 2 and 4.
+- **A command times out after it has read a stale file. Does it run again?** We say yes, by rule 3, as after
+  any other failure, since that file may be why it hung. Running out of time is never itself the reason.
 
 ## Rules that must always hold
 1. A step whose command and inputs are byte for byte the same as at its last success, with its
@@ -19,6 +18,9 @@
    higher -j.
 8. A step that isn't needed never runs, and leaving it out never makes its stale or half-written output
    count as current later.
+9. A command that has a time limit can't keep the build from ending, even if it ignores SIGTERM or never
+   stops printing.
+10. A command that ends within its time limit is never said to have timed out.
 
 README.md gives the limits to these.
 
@@ -30,6 +32,8 @@ README.md gives the limits to these.
 - `"default": null` is the same as no default.
 - A link that a step has yet to make or check only brings in that step, since it may come to lead
   elsewhere. What it leads to brings in its maker once that step has settled.
+- If my target is a link, and the step that makes what it leads to fails, the build fails, even if the
+  link's own step is current.
 - A run's report is read when it ends, so one that's stopped with the build brings in no maker.
 - Needed steps get their first turns in the build file's order, however late they were brought in.
 - An interrupted step with no outputs has nothing to distrust, so it's skipped if it's unchanged since
@@ -46,7 +50,10 @@ README.md gives the limits to these.
 - A step fails if it doesn't make an output, leaves a process running, or reports something that can't
   be read, such as a folder or a device other than /dev/null.
 - A command that's killed, or that exits with 129 to 192 as a shell then does, counts as interrupted.
-  So does one that's stopped for using the terminal, or that leaves a process running.
+  So does one that's stopped for using the terminal, that leaves a process running, or that times out,
+  even if it then exits with 0.
+- Each run of a step gets its whole time limit. The limit isn't part of the command, so changing it reruns
+  nothing.
 - A leftover is known by where it is, whatever name or link leads to it. A `chmod` doesn't release it,
   nor does a copy of the project that keeps file times. A copy that doesn't keep them counts as a touch,
   once the file has been noted.
