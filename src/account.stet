@@ -80,6 +80,7 @@ fn describe_failure(failure: Failure) -> Text {
   match failure {
     :exited(code) => "exit code {code}"
     :killed(signal) => "killed by signal {signal}"
+    :timed_out(limit) => "timed out after {limit} s"
     :left_processes => "it left processes running, which were killed"
     :not_run(why) => "it couldn't be run: {why}"
     :output_not_made(file) => "it didn't make {file}"

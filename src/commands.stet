@@ -5,7 +5,7 @@ import io
 import net
 import tasks
 import ./decision { Failure }
-import ./plan { Step }
+import ./plan { Step, Timeout }
 
 // How long a command has to clean up, between SIGTERM and SIGKILL.
 pub const grace = 2s
@@ -32,11 +32,16 @@ pub fn take_lock(file: Path) -> Lock {
   }
 }
 
-pub data Ending { step: Size, ended: exec.RunResult }
+pub data Ending { step: Size, ended: exec.RunResult, limit: Timeout? = none }
 
 type Printer { name: Text, held: List<u8> = [] }
 
-pub type Commands { running: Children<Size>, lock: Lock?, printers: Map<Size, Printer> = Map() }
+pub type Commands {
+  running: Children<Size>,
+  lock: Lock?,
+  printers: Map<Size, Printer> = Map(),
+  limits: Map<Size, Timeout> = Map(),  // for each running command that has one
+}
 
 // Each command gets a copy of `lock`. So if the builder is killed, the next one can't begin until
 // these commands are gone too.
@@ -57,11 +62,13 @@ pub fn Commands.start(edit self, id: Size, step: Step, take settings: List<exec.
   }
 
   started = exec.start(exec.any_shell("/bin/sh", step.command), options)
-  if not @running.add(id, started, forever, exec.StopOptions { grace }) {
+  time = step.timeout.map(seconds => 1s * seconds) else forever
+  if not @running.add(id, started, time, exec.StopOptions { grace }) {
     panic("the schedule never starts a step that's running")
   }
 
   @printers[id] = Printer { name: step.name }
+  if step.timeout is some(limit) { @limits[id] = limit }
 }
 
 // Waits for at least one command to end, or for the task to be canceled.
@@ -76,7 +83,7 @@ pub fn Commands.wait(edit self) -> List<Ending> {
         :exited(step, ended) => {
           @printers[step].flush()
           @printers.swap_remove(step)
-          endings.push(Ending { step, ended })
+          endings.push(Ending { step, ended, limit: @limits.swap_remove(step) })
         }
       }
     }
@@ -103,8 +110,8 @@ pub fn Ending.failure(self) -> Failure? {
     :needs_terminal => :not_run("it needs the terminal")
     :not_runnable => :not_run("/bin/sh didn't start")
     :failed(cause) => :not_run("/bin/sh: {cause}")
-    :timed_out | :too_large | :canceled =>
-      panic("a command has no limits, and only stop_all stops one")
+    :timed_out => :timed_out(@limit else panic("only a command with a limit can time out"))
+    :too_large | :canceled => panic("output has no limit, and only stop_all cancels a command")
   }
 }
 

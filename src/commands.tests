@@ -39,6 +39,26 @@ test "a command that can't start has failed" {
   expect commands.next_failures() == [(0, :not_run("/bin/sh didn't start"))]
 }
 
+test "a command is stopped at its limit, or killed 2 s later, and what it printed is shown" {
+  ignores_signals = each(false, true)
+  Exec.register("/bin/sh", Script { steps: [:stdout("no answer"), :sleep(1h)], ignores_signals })
+  var commands = Commands.new()
+  began = Clock.monotonic()
+  commands.start(0, Step { name: "a", command: "hang", timeout: 30 })
+  expect commands.next_failures() == [(0, :timed_out(30))]
+  expected = if ignores_signals { 32s } else { 30s }
+  expect expected <= Clock.monotonic() - began < expected + 200ms
+  expect printed() == "a | no answer\n"
+}
+
+test "a command that ends in time hasn't timed out, however late that's noticed" {
+  Exec.register("/bin/sh", Script { steps: [:sleep(900ms)] })
+  var commands = Commands.new()
+  commands.start(0, Step { name: "a", command: "true", timeout: 1 })
+  _ = tasks.sleep(each(0s, 1s, 1h))
+  expect commands.next_failures() == [(0, none)]
+}
+
 fn ending(status: exec.ExitStatus, complete: Bool = true) -> Ending {
   Ending { step: 0, ended: exec.RunResult { status, complete } }
 }

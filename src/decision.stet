@@ -1,7 +1,7 @@
 // What to do with a step when its turn comes.
 import ./freshness { Change, Contents, Trace }
 import ./journal { Past }
-import ./plan { Step }
+import ./plan { Step, Timeout }
 
 // An input that another step makes.
 pub data Need { file: Text, maker: Size, is_declared: Bool = true }
@@ -43,6 +43,7 @@ pub type Outcome = built | up_to_date | failed(Failure) | blocked(Obstacle)
 pub type Failure =
   | exited(code: Int)
   | killed(signal: Int)
+  | timed_out(limit: Timeout)
   | left_processes
   | not_run(why: Text)
   | output_not_made(file: Text)

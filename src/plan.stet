@@ -9,11 +9,15 @@ pub type InputName = Text where is_file_name(it), "must name a file"
 pub type OutputName = Text
   where is_file_name(it) and is_inside_project(it), "must name a file inside the project"
 
+// How many seconds a command may run for.
+pub type Timeout = Int where 1 <= it <= 86_400, "must be from 1 to 86400 seconds"
+
 pub data Step is Json {
   name: StepName,
   command: ShellLine,
   inputs: List<InputName> = [],
   outputs: List<OutputName> = [],
+  timeout: Timeout? = none,
 }
 
 pub spec fn Step.declares(self, file: Str) -> Bool { @inputs.any(input => input == file) }

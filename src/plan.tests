@@ -30,3 +30,14 @@ test "a build file may have default targets, but not an empty list of them" {
   expect parse(`{"default": ["bin", "lint"], "steps": []}`).default == ["bin", "lint"]
   expect parse(`{"default": [], "steps": []}`) fails json.Error { path: "default", .. }
 }
+
+fn parse_timeout(value: Str) -> Timeout? {
+  parse_steps(`{"name": "a", "command": "x", "timeout": ` + value + "}")[0].timeout
+}
+
+test "a timeout is a whole number of seconds from 1 to 86400, or null" {
+  expect parse_timeout("1") == 1 and parse_timeout("86400") == 86_400
+  expect parse_timeout("null") is none
+  wrong = each("0", "-1", "86401", "1.5", "99999999999999999999", `"30"`, "true", "[30]")
+  expect parse_timeout(wrong) fails json.Error { path: "steps[0].timeout", .. }
+}
