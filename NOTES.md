@@ -54,6 +54,7 @@ README.md gives the limits to these.
   even if it then exits with 0.
 - Each run of a step gets its whole time limit. The limit isn't part of the command, so changing it reruns
   nothing.
+- A `"timeout"` with a point or an exponent is refused, even `30.0`.
 - A leftover is known by where it is, whatever name or link leads to it. A `chmod` doesn't release it,
   nor does a copy of the project that keeps file times. A copy that doesn't keep them counts as a touch,
   once the file has been noted.

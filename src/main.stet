@@ -1,4 +1,4 @@
-// rebuild [FILE] [-j N] [-t TARGET]... [--all]
+// rebuild [FILE] [-j N] [-t TARGET]... [--all] [--timeout N]
 //
 // Runs the steps that the targets need and that are out of date, and prints an account of them.
 import cli
@@ -6,7 +6,7 @@ import cores
 import io
 import ./builder { Builder }
 import ./commands
-import ./plan { Targets }
+import ./plan { Targets, Timeout }
 import ./schedule { Jobs }
 import ./signals { Listener }
 import ./targets { Request }
@@ -17,10 +17,11 @@ data Options {
   jobs: Jobs?,          // how many commands may run at once, if not one for each core
   targets: List<Text>,  // a step, an output or a folder of outputs to build
   all: Bool,            // build every step, despite the build file's default
+  timeout: Timeout?,    // fail a step after N seconds (1 to 86400), if it has no "timeout"
 } where not all or targets.is_empty(), "--all can't be used with -t"
 
 Options is cli.Cli {
-  file as "FILE", jobs as "-j --jobs", targets as "-t --target TARGET"
+  file as "FILE", jobs as "-j --jobs", targets as "-t --target TARGET", timeout as "--timeout N"
 }
 
 fn Options.request(self) -> Request {
@@ -30,7 +31,11 @@ fn Options.request(self) -> Request {
 fn run(options: Options, stop: Listener) -> u8 {
   file: Path = options.file?.path() else "build.json"
   source = io.read(file) catch e { return io.report(2, "rebuild: {e}") }
-  declared = plan.parse(source) catch e { return io.report(2, "rebuild: {file.display()}: {e}") }
+  var declared = plan.parse(source) catch e {
+    return io.report(2, "rebuild: {file.display()}: {e}")
+  }
+
+  if options.timeout is some(limit) { declared.limit_steps(limit) }
   jobs = options.jobs else cores.count()
   var build = Builder.new(file.display(), declared, options.request(), jobs, stop) catch e {
     return io.report(2, "rebuild: {e}")

@@ -26,6 +26,13 @@ pub type Targets = List<Text> where not it.is_empty(), "can't be empty"
 
 pub data BuildFile is Json { steps: List<Step>, default: Targets? = none }
 
+// Gives the limit to each step that has none of its own.
+pub fn BuildFile.limit_steps(edit self, limit: Timeout) {
+  for edit step in @steps {
+    if step.timeout is none { step.timeout = limit }
+  }
+}
+
 pub data RepeatedName { name: Text }
 
 pub RepeatedName is Shown {

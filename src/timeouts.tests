@@ -1,5 +1,5 @@
 // Builds whose steps have time limits.
-import server/scenarios { read_file, remove_file, run_command, write_file }
+import server/scenarios { read_file, remove_file, run_command, start_command, write_file }
 import ./main
 import ./plan { Step, Timeout }
 import ./project { build, declare, step }
@@ -75,5 +75,52 @@ test "a step that hangs on a stale file runs again, with its whole limit" with s
   with_project(steps, () => {
     write_file("script", "sleep 30")
     expect build("-j 1")[0].ends_with("again because it read script before gen had made it")
+  })
+}
+
+test "--timeout is the limit for each step that has none of its own" with scenarios {
+  steps = [
+    limited(86_400, step("slow", "sleep 90", "", "")),
+    limited(2, step("short", "sleep 30", "", "")),
+    step("hang", "sleep 90", "", ""),
+  ]
+
+  with_project(steps, () => {
+    expect build("-j 3 --timeout 60", exit_code: 1) == [
+      "ran slow: it had no earlier success",
+      "failed short: timed out after 2 s {first_run}",
+      "failed hang: timed out after 60 s {first_run}",
+    ]
+  })
+}
+
+test "the longest limit is given without commas, and by default there's none" with scenarios {
+  with_project([step("a", "sleep 90000", "", "")], () => {
+    process = start_command("--timeout 86400")
+    expect process.wait_for_exit(26h) == 1
+    expect process.stdout() == "failed  a: timed out after 86400 s {first_run}\n1 step, 1 failed\n"
+    expect start_command("").wait_for_exit(26h) == 0
+  })
+}
+
+test "waiting for an input or a free job uses none of the limit" with scenarios {
+  steps = [
+    step("a", "sleep 2; write a", "", "a"),
+    step("b", "sleep 2", "", ""),
+    step("c", "sleep 2", "", ""),
+    step("d", "sleep 2", "a", ""),
+  ]
+
+  with_project(steps, () => {
+    expect build("-j {each(1, 4)} --timeout 3").count(line => line.starts_with("ran")) == 4
+  })
+}
+
+test "a wrong --timeout is refused, and --help describes it" with scenarios {
+  with_project([step("a", "write a", "", "a")], () => {
+    refused = run_command("--timeout " + each("0", "-1", "86401", "1.5", "30s", "null", ""))
+    expect refused.exit_code == 2 and refused.stdout == "" and refused.stderr.contains("timeout")
+    expect read_file("a") is none
+    expect run_command("--help").stdout.contains("--timeout N")
   })
 }
