@@ -4,7 +4,7 @@ import io
 import system { FileTime }
 import tasks
 import ./account { Story }
-import ./commands { Commands, Ending }
+import ./commands { Commands, Ending, Lock }
 import ./decision {
   Attempt, Cause, Distrusted, Facts, Failure, Loss, Need, Obstacle, Outcome, decide,
 }
@@ -34,7 +34,7 @@ pub type Builder {
   schedule: Schedule,
   journal: Journal,
   viewer: Viewer,
-  commands: Commands,
+  lock: Lock,
   open_files: OpenFiles = OpenFiles.new(),
   stop: Listener,
   starting: List<Size> = [],  // These start together, so that they share one write to the journal.
@@ -66,7 +66,7 @@ pub fn Builder.new(
     schedule: Schedule.new(declared.steps.size, jobs),
     journal: Journal.open(state_file("journal")),
     viewer: files,
-    commands: Commands.new(lock),
+    lock,
     stop,
     steps: declared.steps,
   }
@@ -82,8 +82,9 @@ pub fn Builder.build(edit self) {
     Builder.review_leftovers,
   ]
 
-  @settle_all() catch e {
-    @commands.stop_all()
+  var running = Commands.new(@lock)
+  @settle_all(edit running) catch e {
+    running.stop_all()
     fail e
   }
 }
@@ -96,16 +97,19 @@ pub fn Builder.has_succeeded(self) -> Bool {
   @asked.all(id => @stories[id].is_current())
 }
 
-fn Builder.settle_all(edit self) {
+fn Builder.settle_all(edit self, edit running: Commands) {
   @bring_in(@asked.keys())
   _ = @viewer.next_tick()
   @review_leftovers()  // After the tick, any touch gives a file a later time than is noted.
   loop {
-    while @has_room() and @schedule.next() is some(id) { @take_turn(id, @facts(id)) }
+    running.tend_during(() => {
+      while @has_room() and @schedule.next() is some(id) { @take_turn(id, @facts(id)) }
+    })
+
     if not @schedule.running.is_empty() {
-      @start_commands()
-      endings = @wait_for_endings()
-      @record(endings)
+      @start_commands(edit running)
+      endings = @wait_for_endings(edit running)
+      running.tend_during(() => @record(endings))
       for ending in endings {
         @bring_in_makers(ending.step, @attempts[ending.step].trace.reported)
       }
@@ -128,10 +132,10 @@ fn Builder.has_room(edit self) -> Bool {
 }
 
 // Waits for a command to end, and then for others if open files have run short in the meantime.
-fn Builder.wait_for_endings(edit self) -> List<Ending> {
+fn Builder.wait_for_endings(edit self, edit running: Commands) -> List<Ending> {
   var endings = List<Ending>()
   loop {
-    endings.append(@commands.wait())
+    endings.append(running.wait())
     @open_files = OpenFiles.new()
     is_last = endings.size == @schedule.running.size
     if is_last or tasks.is_canceled() or @open_files.have_room_for(0) { return endings }

@@ -38,15 +38,16 @@ type Printer { name: Text, held: List<u8> = [] }
 
 pub type Commands {
   running: Children<Size>,
-  lock: Lock?,
+  lock: net.ConnId?,
   printers: Map<Size, Printer> = Map(),
   limits: Map<Size, Timeout> = Map(),  // for each running command that has one
+  endings: List<Ending> = [],          // those that `wait` has yet to return
 }
 
 // Each command gets a copy of `lock`. So if the builder is killed, the next one can't begin until
 // these commands are gone too.
-pub fn Commands.new(take lock: Lock? = none) -> Commands {
-  Commands { running: Children<Size>.new(0), lock }
+pub fn Commands.new(lock: read Lock? = none) -> Commands {
+  Commands { running: Children<Size>.new(0), lock: lock?.for_commands.id() }
 }
 
 pub fn Commands.start(edit self, id: Size, step: Step, take settings: List<exec.EnvVar> = []) {
@@ -56,7 +57,7 @@ pub fn Commands.start(edit self, id: Size, step: Step, take settings: List<exec.
     error: :same_as_output,
     // Nothing that the command started is left to write to its outputs after it has ended.
     group: :tree(0s),
-    extra_fds: if @lock is some(lock) { [lock.for_commands.id()] } else { [] },
+    extra_fds: if @lock is some(lock) { [lock] } else { [] },
     first_extra_fd: 10,  // Shell scripts use the ones below this.
     input_permit: exec.any_input(),
   }
@@ -69,27 +70,45 @@ pub fn Commands.start(edit self, id: Size, step: Step, take settings: List<exec.
 
   @printers[id] = Printer { name: step.name }
   if step.timeout is some(limit) { @limits[id] = limit }
+
+  // A long series of starts may outlast a limit.
+  if not @limits.is_empty() { @poll() }
 }
 
 // Waits for at least one command to end, or for the task to be canceled.
 pub fn Commands.wait(edit self) -> List<Ending> {
-  var endings = List<Ending>()
-  while endings.is_empty() and not tasks.is_canceled() {
-    @running.wait()
-    while @running.next() is some(event) {
-      match event {
-        :output(step, bytes) | :error(step, bytes) => @printers[step].add(bytes)
-        :writable(_) => {}
-        :exited(step, ended) => {
-          @printers[step].flush()
-          @printers.swap_remove(step)
-          endings.push(Ending { step, ended, limit: @limits.swap_remove(step) })
-        }
+  // A new command takes two more files when it's first tended, and the caller counts what's left.
+  if not @endings.is_empty() { @poll() }
+  while @endings.is_empty() and not tasks.is_canceled() { @tend() }
+  replace(edit @endings, [])
+}
+
+// Keeps to the limits during `work`, which has to yield now and then. Otherwise a command could run
+// past its limit, or use it up in waiting for its output to be read.
+pub fn Commands.tend_during<E>(edit self, work: fn() fails E) {
+  if @limits.is_empty() { return work() }
+
+  tasks.cancel_when_with(edit self, work, (edit commands) => {
+    while tasks.yield_now() { commands.tend() }
+  })
+}
+
+fn Commands.poll(edit self) { tasks.limit_waits(0s, () => @tend()) }
+
+// Waits for a command to print or end. Limits are only enforced during this wait.
+fn Commands.tend(edit self) {
+  @running.wait()
+  while @running.next() is some(event) {
+    match event {
+      :output(step, bytes) | :error(step, bytes) => @printers[step].add(bytes)
+      :writable(_) => {}
+      :exited(step, ended) => {
+        @printers[step].flush()
+        @printers.swap_remove(step)
+        @endings.push(Ending { step, ended, limit: @limits.swap_remove(step) })
       }
     }
   }
-
-  endings
 }
 
 pub fn Commands.stop_all(edit self) {

@@ -56,7 +56,49 @@ test "a command that ends in time hasn't timed out, however late that's noticed"
   var commands = Commands.new()
   commands.start(0, Step { name: "a", command: "true", timeout: 1 })
   _ = tasks.sleep(each(0s, 1s, 1h))
+  if each(false, true) { commands.poll() }
+  if each(false, true) {
+    commands.tend_during(() => {})
+  }
+
   expect commands.next_failures() == [(0, none)]
+}
+
+type Seconds = Int where 1 <= it <= 9
+
+// The command takes half a second less than `needs`, so it never ends just at its limit.
+data Job { needs: Seconds, limit: Seconds?, ignores_signals: Bool, then_busy: Seconds? }
+type Jobs = List<Job> where it.size <= 6
+
+test "just the commands that outlast their limits time out, even while there's other work" (
+  jobs: Jobs,
+) {
+  var commands = Commands.new()
+  for id, job in jobs {
+    script = Script {
+      steps: [:sleep(1s * job.needs - 500ms)],
+      ignores_signals: job.ignores_signals,
+    }
+
+    Exec.register("/bin/sh", script, ["job{id}"])
+    timeout = job.limit.map(seconds => Timeout(seconds))
+    commands.start(id, Step { name: "s{id}", command: "job{id}", timeout })
+    if job.then_busy is some(seconds) {
+      commands.tend_during(() => { _ = tasks.sleep(1s * seconds) })
+    }
+  }
+
+  var failures = List<(Size, Failure?)>()
+  while failures.size < jobs.size { failures += commands.next_failures() }
+  for id, job in jobs {
+    expected: Failure? = if job.limit is some(limit) and limit < job.needs {
+      :timed_out(limit)
+    } else {
+      none
+    }
+
+    expect failures.has((id, expected))
+  }
 }
 
 fn ending(status: exec.ExitStatus, complete: Bool = true) -> Ending {

@@ -97,7 +97,7 @@ fn clear_outputs(step: Step) {
   }
 }
 
-fn Builder.start_commands(edit self) {
+fn Builder.start_commands(edit self, edit running: Commands) {
   // A run is marked as unfinished on the disk before its command can write anything.
   claim before Commands.start(_, _, step, _) {
     any Journal.add(_, entries) returned _ {
@@ -129,7 +129,7 @@ fn Builder.start_commands(edit self) {
   for id in starting {
     io.print_error("running {@steps[id].name}")
     @runs[id].began = began
-    @commands.start(id, @steps[id], @report(id).begin())
+    running.start(id, @steps[id], @report(id).begin())
   }
 }
 

@@ -29,7 +29,7 @@ account_of() {
   (
     for ((fd = 3; fd < 3 + $3; fd++)); do eval "exec $fd< source"; done
     ulimit -n "$2"
-    exec "$PROGRAM" -j "$1" 2> log
+    exec "$PROGRAM" -j $1 2> log
   ) || echo "exit code $?"
 }
 
@@ -56,7 +56,7 @@ for inherited in 0 100; do
     serial=$(account_of 1 $limit $inherited)
     [[ $serial == *'17 steps, 16 ran, 1 failed'* ]] || { [ "$spare" -lt 32 ] && continue; } ||
       { echo "-j 1 failed under $limit: $serial"; exit 1; }
-    for jobs in 3 1000; do
+    for jobs in 3 1000 '1000 --timeout 600'; do
       parallel=$(account_of $jobs $limit $inherited)
       [ "$parallel" = "$serial" ] ||
         { echo "-j $jobs differs under $limit, with $inherited open: $(tail -n 2 <<< "$parallel")"; exit 1; }

@@ -52,3 +52,15 @@ sleep 3
 kill -s CONT $builder
 wait $builder || true
 expect_text out 'ran     quick'
+
+# The builder is hashing until `hang` gets SIGTERM. Meanwhile `chatty` prints more than a pipe holds.
+truncate -s 500G huge
+build 30 '4 steps, 3 ran, 1 failed' -j 3 <<'END'
+{"steps": [
+  {"name": "hang", "timeout": 4, "command": "trap ': > huge' TERM; sleep 60 & wait"},
+  {"name": "chatty", "timeout": 3, "command": "sleep 0.5; yes | head -n 100000"},
+  {"name": "first", "command": "echo > f", "outputs": ["f"]},
+  {"name": "check", "command": "true", "inputs": ["f", "huge"]}
+]}
+END
+expect_text out 'failed  hang: timed out after 4 s'
