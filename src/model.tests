@@ -9,6 +9,10 @@ with Diary = Notebook.new()
 
 const count = 5
 
+// In seconds. A slow command takes 30, and one that hangs 1,000.
+const own_limit = 40
+const usual_limit = 50
+
 // Each output, and the step that makes it. Two steps have a second one, and the last has none.
 const outputs: List<(Text, Int)> = [
   ("out0", 0),
@@ -41,6 +45,8 @@ data Entry {
   declares_source: Bool = false,
   declares: Output? = none,
   is_taken_out: Bool = false,
+  hangs: Bool = false,  // It does so after writing its outputs.
+  has_limit: Bool = false,
 }
 
 type Edit =
@@ -52,6 +58,8 @@ type Edit =
   | obey(Output?)
   | point_to(Output?)
   | command
+  | hang_or_mend
+  | add_or_drop_limit
   | declare(Output?)
   | declare_or_drop_source
   | take_out_or_put_back
@@ -104,7 +112,10 @@ fn Entry.step(self, id: Int) -> Step {
 
   source = if @declares_source { "source{id}" } else { "" }
   other = if @declares is some(output) { outputs[output].0 } else { "" }
-  step("s{id}", command + "sleep 10", "{source} {other}", made)
+  command += if @hangs { "sleep 1000" } else { "sleep 10" }
+  var declared = step("s{id}", command, "{source} {other}", made)
+  if @has_limit { declared.timeout = own_limit }
+  declared
 }
 
 // Makes one step, and first makes each file that it reads. It never looks at an old output.
@@ -130,7 +141,7 @@ fn Scratch.make(self, step: Step, depth: Int = 0) -> Made? {
       }
       ["quote", ..] => text += action.trim().trim_prefix("quote ") + ";"
       ["write", file] => made.outputs[file] = replace(edit text, "")
-      ["fail"] => return none
+      ["fail"] | ["sleep", "1000"] => return none
       [] | ["#" | "sleep", ..] => {}
       else => panic("unknown action")
     }
@@ -159,6 +170,8 @@ fn Model.apply(edit self, id: Id, change: Edit) {
     :obey(other) => source.obeys = other
     :point_to(other) => source.points_to = other
     :command => entry.option = not entry.option
+    :hang_or_mend => entry.hangs = not entry.hangs
+    :add_or_drop_limit => entry.has_limit = not entry.has_limit
     :declare(other) => entry.declares = other
     :declare_or_drop_source => entry.declares_source = not entry.declares_source
     :take_out_or_put_back => entry.is_taken_out = not entry.is_taken_out
@@ -186,7 +199,7 @@ fn Model.note_runs(edit self) {
   for run in Diary.runs().filter(run => run.build == Diary.build()) {
     for file in run.step.outputs {
       @half_written.swap_remove(file)
-      if run.ended is none { @half_written[file] = HalfWritten { step: run.step.name } }
+      if run.exit_code is none { @half_written[file] = HalfWritten { step: run.step.name } }
     }
   }
 }
@@ -232,7 +245,10 @@ fn Model.disturb(edit self, process: HostProcess, upset: Upset) {
       wait(1s)
       @edit_running_steps()
     }
-    :interrupt => process.signal(:int)
+    :interrupt => {
+      Diary.note_stop()
+      process.signal(:int)
+    }
     :kill => process.signal(:kill)
   }
 }
@@ -265,7 +281,10 @@ fn Model.check_build(edit self, jobs: Int, upset: (Period, Upset)? = none, wante
   before = witness.read_in_scene(files)
   distrusted = @review_half_written(steps, before)
   Diary.begin_build(steps)
-  process = start_command("-j {jobs}" + chosen.map(step => " -t {step.name}").join(""))
+  var options = "-j {jobs}" + chosen.map(step => " -t {step.name}").join("")
+  timeout: Int? = if @entries.any(entry => entry.hangs) { usual_limit } else { none }
+  if timeout is some(seconds) { options += " --timeout {seconds}" }
+  process = start_command(options)
   var signal_code: Int? = none
   if upset is some((period, kind)) {
     wait(10s * period + 5s)
@@ -289,6 +308,7 @@ fn Model.check_build(edit self, jobs: Int, upset: (Period, Upset)? = none, wante
   evidence = Evidence {
     steps: needed,
     jobs,
+    timeout,
     before,
     after,
     distrusted,
@@ -433,6 +453,20 @@ test "any one step can be changed and changed back" with scenarios {
   with_model((edit model) => {
     model.check_build(3)
     for _ in 0..2 {
+      model.apply(id, change)
+      model.check_build(3)
+    }
+  })
+}
+
+test "any one step can hang until its limit, be taken out, and be mended" with scenarios {
+  set_time_limit(120s)
+  id = each(0..count)
+  has_limit = each(false, true)
+  changes: List<Edit> = [:hang_or_mend, :take_out_or_put_back, :take_out_or_put_back, :hang_or_mend]
+  with_model((edit model) => {
+    if has_limit { model.apply(id, :add_or_drop_limit) }
+    for change in changes {
       model.apply(id, change)
       model.check_build(3)
     }

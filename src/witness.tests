@@ -1,6 +1,7 @@
 // Keeps a diary of what the commands really did, and checks each word of an account against it.
 // Nothing here comes from the builder's journal, or from its way of deciding.
 import io
+import sockets
 import server/scenarios { read_file }
 import ./places
 import ./plan { Step }
@@ -22,7 +23,7 @@ pub data Run {
   began: Int,
   found: Files,
   ended: Int? = none,
-  exit_code: u8? = none,
+  exit_code: u8? = none,  // It has none if it was stopped.
   reported: List<Text> = [],
   left: Files = Map(),
   edited: List<Text> = [],  // the files that were edited while it ran
@@ -31,13 +32,19 @@ pub data Run {
 pub port Diary {
   begin_build(steps: [Step])
   begin_run(command: Str, found: Files) -> Size
-  end_run(at: Size, exit_code: u8, reported: [Text], left: Files)
+  end_run(at: Size, exit_code: u8?, reported: [Text], left: Files)
   note_edit(file: Str)
+  note_stop()
   runs() -> List<Run>
   build() -> Int
 }
 
-pub shared type Notebook { steps: List<Step> = [], entries: List<Run> = [], builds: Int = 0 }
+pub shared type Notebook {
+  steps: List<Step> = [],
+  entries: List<Run> = [],
+  builds: Int = 0,
+  is_stopped: Bool = false,
+}
 
 pub fn Notebook.new() -> Notebook { Notebook {} }
 
@@ -45,6 +52,7 @@ pub Notebook is Diary {
   fn begin_build(edit self, steps: [Step]) {
     @steps = copy steps
     @builds += 1
+    @is_stopped = false
   }
 
   fn begin_run(edit self, command: Str, found: Files) -> Size {
@@ -54,7 +62,8 @@ pub Notebook is Diary {
     @entries.size - 1
   }
 
-  fn end_run(edit self, at: Size, exit_code: u8, reported: [Text], left: Files) {
+  fn end_run(edit self, at: Size, exit_code: u8?, reported: [Text], left: Files) {
+    if @is_stopped { return }  // A run that's stopped with the build has no end, and no report.
     @entries[at] = Run { ..@entries[at], ended: Clock.now().ms(), exit_code, reported, left }
   }
 
@@ -64,6 +73,7 @@ pub Notebook is Diary {
     }
   }
 
+  fn note_stop(edit self) { @is_stopped = true }
   fn runs(self) -> List<Run> { @entries }
   fn build(self) -> Int { @builds }
 }
@@ -71,10 +81,12 @@ pub Notebook is Diary {
 // Stands in for /bin/sh, and notes what the named files hold as it begins and ends.
 pub fn shell(names: [Text]) -> u8 {
   at = Diary.begin_run(Env.args()[1].text(), read_in_command(names))
-  exit_code = project.shell()
+  (exit_code, signal) = sockets.until_signal([:term], 1s, project.shell)
   list = Env.get("REBUILD_READS") else panic("the builder sets it")
   reported = io.read_text("{list}") catch _ { panic("the builder makes it") }
-  Diary.end_run(at, exit_code, reported.lines().map(line => Text(line)), read_in_command(names))
+  own_code: u8? = if signal is none { exit_code } else { none }
+  Diary.end_run(at, own_code, reported.lines().map(line => Text(line)), read_in_command(names))
+  if signal is some(kind) { Signals.exit_with_signal(kind) }
   exit_code
 }
 
@@ -111,6 +123,7 @@ fn Run.overlaps(self, other: Run, slack_ms: Int = 0) -> Bool {
 pub data Evidence {
   steps: List<Step>,
   jobs: Int,
+  timeout: Int?,
   before: Files,
   after: Files,
   distrusted: Map<Text, Text>,  // each file that an interrupted run left, and that run's step
@@ -156,13 +169,24 @@ fn Evidence.check_line(self, step: Step, line: Str) {
   match heading {
     "ran" => expect runs.last()?.exit_code == 0
     "skipped" => expect @reasons_to_skip(step).has(Text(verdict))
-    "failed" => expect verdict == "exit code 1" and runs.last()?.exit_code == 1
+    "failed" => @check_failure(runs[runs.size - 1], verdict)
     "blocked" => expect @obstacles(step).has(Text(verdict))
     "stopped" => expect verdict == "the build was stopped first"
     else => panic("unknown heading")
   }
 
   if heading is "ran" | "skipped" | "failed" { expect @causes(step, never_ms, @after) == [] }
+}
+
+fn Evidence.check_failure(self, run: Run, verdict: Str) {
+  if run.exit_code is none {
+    limit =
+      run.step.timeout.map(seconds => Int(seconds)) else @timeout else panic("it has no limit")
+    expect verdict == "timed out after {limit} s"
+    expect run.ended is some(ended) and (ended - run.began - 1000 * limit).abs() < lag_ms
+  } else {
+    expect verdict == "exit code 1" and run.exit_code == 1
+  }
 }
 
 fn Evidence.heading(self, step: Step) -> Str {
@@ -191,7 +215,8 @@ fn Evidence.causes(self, step: Step, time: Int, now: Files) -> List<Text> {
   var causes = List<Text>()
   latest = @runs.last_where(run => run.step.name == step.name and run.began < time)
   if latest is some(run)
-      and run.ended is none
+      and run.exit_code is none
+      and run.build < @build
       and (@baseline(step, time) is none or not step.outputs.is_empty()) {
     causes.push("its last run was interrupted")
   }
