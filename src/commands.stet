@@ -51,6 +51,13 @@ pub fn Commands.new(lock: read Lock? = none) -> Commands {
 }
 
 pub fn Commands.start(edit self, id: Size, step: Step, take settings: List<exec.EnvVar> = []) {
+  // The command gets just its step's limit, and then SIGTERM and 2 s more.
+  claim before Children.add(_, _, _, given, stop) {
+    given == (if step.timeout is some(seconds) { 1s * seconds } else { forever })
+      and stop.signal is :term
+      and stop.grace == 2s
+  }
+
   options = exec.Start {
     settings,
     output: :pipe,
@@ -121,6 +128,8 @@ pub fn Ending.failure(self) -> Failure? {
   claim if result is some(:exited(code)) { @ended.status == :exited(code) }
   claim if result is some(:killed(signal)) { @ended.status == :killed(signal) }
   claim if result is some(:left_processes) { not @ended.complete }
+  claim (result is some(:timed_out(_))) == (@ended.status is :timed_out)
+  claim if result is some(:timed_out(limit)) { @limit == limit }
 
   match @ended.status {
     :exited(0) => if @ended.complete { none } else { :left_processes }

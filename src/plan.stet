@@ -28,6 +28,11 @@ pub data BuildFile is Json { steps: List<Step>, default: Targets? = none }
 
 // Gives the limit to each step that has none of its own.
 pub fn BuildFile.limit_steps(edit self, limit: Timeout) {
+  claim @steps.size == old @steps.size and @default == old @default
+  claim every id, step in old @steps {
+    @steps.get(id) == Step { ..step, timeout: step.timeout else limit }
+  }
+
   for edit step in @steps {
     if step.timeout is none { step.timeout = limit }
   }
