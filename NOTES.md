@@ -1,8 +1,7 @@
 # Notes
 
 ## Open questions about the spec
-- **A command times out after it has read a stale file. Does it run again?** We say yes, by rule 3, as after
-  any other failure, since that file may be why it hung. Running out of time is never itself the reason.
+None.
 
 ## Rules that must always hold
 1. A step whose command and inputs are byte for byte the same as at its last success, with its
@@ -52,6 +51,7 @@ README.md gives the limits to these.
 - A command that's killed, or that exits with 129 to 192 as a shell then does, counts as interrupted.
   So does one that's stopped for using the terminal, that leaves a process running, or that times out,
   even if it then exits with 0.
+- A run that timed out runs again if it may have read a stale file, but never just for running out of time.
 - Each run of a step gets its whole time limit. The limit isn't part of the command, so changing it reruns
   nothing.
 - A `"timeout"` with a point or an exponent is refused, even `30.0`.
