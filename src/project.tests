@@ -36,13 +36,20 @@ pub fn account_lines(stdout: Str) -> List<Text> {
 // Stands in for /bin/sh. A command is a list of actions, with semicolons between them.
 pub fn shell() -> u8 {
   var text = ""
-  for action in Env.args()[1].text().split(';') {
+  for action in expand(Env.args()[1].text()).split(';') {
     act(action.words().list(), edit text) catch e {
       return if e is Killed(_) { 137 } else { 1 }
     }
   }
 
   0
+}
+
+// A command that the user runs by hand has no reports.
+fn expand(command: Str) -> Text {
+  list = Env.get("REBUILD_READS") else return command
+  rules = Env.get("REBUILD_DEPFILE") else return command
+  command.replace("$READS", list.text()).replace("$DEPFILE", rules.text())
 }
 
 data Stopped {}
