@@ -1,4 +1,5 @@
 // One build. It gathers the facts for each step's turn, and carries out what's decided.
+import exec
 import file_details
 import io
 import system { FileTime }
@@ -80,6 +81,22 @@ pub fn Builder.build(edit self) {
     Builder.start_commands,
     Builder.record,
     Builder.review_leftovers,
+  ]
+
+  // A command may put a link where a report was, so files are only changed by name if they're
+  // outputs, the journal or the clock. An io.Folder follows no link.
+  claim never uses files except [
+    files.read,
+    exec.start,
+    io.sync,
+    clear_outputs,
+    Journal.add,
+    Viewer.next_tick,
+    io.Folder.open_to_edit,
+    io.Folder.make_folders,
+    io.Folder.create_new,
+    io.Folder.remove,
+    io.Folder.remove_tree,
   ]
 
   var running = Commands.new(@lock)

@@ -49,7 +49,10 @@ pub fn shell() -> u8 {
 fn expand(command: Str) -> Text {
   list = Env.get("REBUILD_READS") else return command
   rules = Env.get("REBUILD_DEPFILE") else return command
-  command.replace("$READS", list.text()).replace("$DEPFILE", rules.text())
+  command
+    .replace("$READS", list.text())
+    .replace("$DEPFILE", rules.text())
+    .replace("$REPORTS", places.folder_of(list.text()))
 }
 
 data Stopped {}
@@ -90,8 +93,11 @@ fn act(words: [Str], edit text: Text) {
     }
     ["chmod", file] => file_details.chmod(places.path(file), 0o755)
     ["remove", file] => io.remove(places.path(file), durable: false)
+    ["remove_tree", top] => io.remove_tree(places.path(top), durable: false)
+    ["folder", name] => io.make_folders(places.path(name), durable: false)
     ["rename", from, to] => io.rename(places.path(from), places.path(to))
     ["link", target, name] => file_details.make_symlink(places.path(target), places.path(name))
+    ["hard_link", file, name] => file_details.make_hard_link(places.path(file), places.path(name))
     ["sleep", seconds] => if tasks.sleep(1s * (seconds.to_int() else panic("not a number")))
         is not :woke {
       fail Stopped {}

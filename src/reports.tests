@@ -1,5 +1,5 @@
 // Builds whose commands remove their reports, or put something else in their place.
-import server/scenarios { read_file, start_command, wait, write_file }
+import server/scenarios { main_host, read_file, start_command, wait, write_file }
 import ./main
 import ./plan { Step }
 import ./project { build, declare, step }
@@ -25,5 +25,72 @@ test "a source that a stopped run linked its report to is left alone" with scena
     expect process.wait_for_exit(5s) == 130
     expect build() == ["ran a: input h changed"]
     expect read_file("deps.txt") == deps and read_file("o") == "2"
+  })
+}
+
+// What a command puts at the place AT.
+table Thing     | actions: Str {
+  nothing       | ""
+  file          | "say junk; write AT"
+  file_link     | "link /here/source AT"
+  folder_link   | "link /here/mine AT"
+  dangling_link | "link /here/unmade AT"
+  looping_link  | "link AT AT"
+  null_link     | "link /dev/null AT"
+  hard_link     | "hard_link source AT"
+  folder        | "folder AT; link /here/source AT/file; link /here/mine AT/folder"
+}
+
+fn Thing.put_at(self, place: Str) -> Text { "remove_tree AT; {@actions};".replace("AT", place) }
+
+table End   | last_action: Str {
+  success   | ""
+  failure   | "fail"
+  death     | "die"
+  timeout   | "sleep 100"
+  interrupt | "sleep 100"
+  kill      | "sleep 100"
+}
+
+// One build, with a command that may replace each report, and then the folder that they're in.
+data Round { list: Thing?, rules: Thing?, folder: Thing?, end: End, is_serial: Bool }
+type Rounds = List<Round> where it.size <= 4
+
+fn Round.command(self) -> Text {
+  replaced = [(@list, "$READS"), (@rules, "$DEPFILE"), (@folder, "$REPORTS")]
+  replaced.filter_map(((thing, place)) => thing?.put_at(place)).join("") + @end.last_action
+}
+
+fn my_files() -> Map<Text, List<u8>> {
+  var files = Map<Text, List<u8>>()
+  main_host().edit_disk(disk => { files = disk.files })
+  files.retain((name, _) => not name.contains(".rebuild") and not name.ends_with("build.json"))
+  files
+}
+
+test "whatever commands put in place of their reports, my files stay, and later builds work" (
+  rounds: Rounds,
+) with scenarios {
+  set_time_limit(120s)
+  with_project([], () => {
+    for file in ["source", "mine/0.reads", "mine/0.d", "mine/1.d"] { write_file(file, "# mine\n") }
+    before = my_files()
+    for at, round in rounds {
+      declare([
+        step("a", "# {at}; sleep 1; {round.command()}", "", ""),
+        step("b", "# {at}", "", ""),
+      ])
+      process = start_command("--timeout 10 -j {if round.is_serial { 1 } else { 2 }}")
+      wait(5s)
+      if round.end is :interrupt { process.signal(:int) }
+      if round.end is :kill { process.signal(:kill) }
+      exit_code = process.wait_for_exit(5m)
+      expect my_files() == before
+      expect exit_code is some(0 | 1 | 130 | 137)
+    }
+
+    declare([step("a", "report source", "", ""), step("b", "depfile b: source", "", "")])
+    _ = build()
+    expect my_files() == before
   })
 }
