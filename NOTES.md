@@ -20,6 +20,8 @@ None.
 9. A command that has a time limit can't keep the build from ending, even if it ignores SIGTERM or never
    stops printing.
 10. A command that ends within its time limit is never said to have timed out.
+11. Whatever a command does with its reports, and however a build ends, the builder changes no file of mine
+    but the steps' outputs.
 
 README.md gives the limits to these.
 
@@ -67,6 +69,8 @@ README.md gives the limits to these.
 - Interruptions that were recorded before leftovers were kept only make their own step run again.
 - A missing declared input blocks its step, even if it was made and then removed in this build. A
   missing reported one doesn't, and the step runs again when it appears.
+- A report that's a link is read through it. Whatever a command leaves in place of a report, or of the folder
+  of reports, is removed without following a link, so a file or a folder that's moved there is lost.
 - The depfile `a.o::a.c` names a.c, as it does for make.
 - A step's report of its own output is ignored. A link that the name passes through on the way to that
   output is an input, and if the output is a link, so is all that it leads to.

@@ -58,7 +58,7 @@ pub fn Builder.new(
   reserved = files.route(build_file) + files.route(state_folder)
   by_place = makers.by_place(files.root, declared.steps, reserved)
   asked = targets.asked_for(request, declared, files.root, by_place)
-  io.make_folders(state_file("reports"))
+  io.make_folders(places.path(state_folder))
   lock = commands.take_lock(state_file("lock"))
   Builder {
     makers: by_place,

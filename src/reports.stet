@@ -5,31 +5,49 @@ import system
 import ./depfile
 import ./places
 
-// `stem` is absolute, so that a command can still report after a cd.
-pub data Report { stem: Text }
+const folder = "reports"
 
-fn Report.list_file(self) -> Text { "{@stem}.reads" }
-fn Report.rules_file(self) -> Text { "{@stem}.d" }
+// `state_folder` is absolute, so that a command can still report after a cd.
+pub data Report { state_folder: Text, step: Size }
+
+fn Report.list_file(self) -> Text { "{folder}/{@step}.reads" }
+fn Report.rules_file(self) -> Text { "{folder}/{@step}.d" }
+fn Report.absolute(self, file: Str) -> Text { "{@state_folder}/{file}" }
 
 // Makes the report empty, and returns the variables that tell the command where it is.
 pub fn Report.begin(self) -> List<exec.EnvVar> {
-  for file in [@list_file(), @rules_file()] { io.save(places.path(file), "", durable: false) }
-  [exec.any_env("REBUILD_READS", @list_file()), exec.any_env("REBUILD_DEPFILE", @rules_file())]
+  state = io.Folder.open_to_edit(places.path(@state_folder))
+  if state.stat(folder)?.kind is not some(:folder) {
+    state.remove(folder, durable: false)
+    state.make_folders(folder, durable: false)
+  }
+
+  @remove_from(state)
+  for file in [@list_file(), @rules_file()] { _ = state.create_new(file, replacing: none) }
+  [
+    exec.any_env("REBUILD_READS", @absolute(@list_file())),
+    exec.any_env("REBUILD_DEPFILE", @absolute(@rules_file())),
+  ]
 }
 
 // Returns each reported name once, and removes the report.
 pub fn Report.collect(self) -> List<Text> {
-  list = take_text(@list_file())
-  var names = Set.of(depfile.prerequisites(take_text(@rules_file())))
+  list = @read(@list_file())
+  var names = Set.of(depfile.prerequisites(@read(@rules_file())))
   for line in list.lines() {
     if not line.is_empty() { names.add(line) }
   }
 
+  // What can't be removed now is left to the step's next `begin`.
+  @remove_from(io.Folder.open_to_edit(places.path(@state_folder))) catch _ {}
   names.keys()
 }
 
-fn take_text(file: Str) -> Text {
-  contents = io.read(places.path(file))
-  io.remove(places.path(file), durable: false)
-  system.decode_file_name(contents)
+fn Report.read(self, file: Str) -> Text {
+  system.decode_file_name(io.read(places.path(@absolute(file))))
+}
+
+// A command may have put anything there. A link is removed, and not what it leads to.
+fn Report.remove_from(self, state: io.Folder) {
+  for file in [@list_file(), @rules_file()] { state.remove_tree(file, durable: false) }
 }

@@ -14,7 +14,7 @@ type Run {
 }
 
 fn Builder.report(self, id: Size) -> Report {
-  Report { stem: "{@viewer.root}/{state_folder}/reports/{id}" }
+  Report { state_folder: "{@viewer.root}/{state_folder}", step: id }
 }
 
 // Whether `maker`'s command has been running at any time since `reader`'s latest run began.
