@@ -87,6 +87,9 @@ fn act(words: [Str], edit text: Text) {
     ["measure", file] => text += "{io.read(places.path(file)).size}"
     ["write", file] =>
       io.open_to_write(places.path(file), durable: false).add(replace(edit text, ""))
+    ["seed", file, word] => if not io.exists(places.path(file)) {
+      io.save(places.path(file), word, durable: false)
+    }
     ["touch", file] => {
       now = system.FileTime.of(Clock.now())
       file_details.set_times(places.path(file), now, now)
