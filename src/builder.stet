@@ -60,12 +60,14 @@ pub fn Builder.new(
   asked = targets.asked_for(request, declared, files.root, by_place)
   io.make_folders(places.path(state_folder))
   lock = commands.take_lock(state_file("lock"))
+  var history = Journal.open(state_file("journal"))
+  for step in declared.steps { history.adopt_dropped_outputs(step) }
   Builder {
     makers: by_place,
     asked,
     stories: declared.steps.map(step => Story { name: step.name }),
     schedule: Schedule.new(declared.steps.size, jobs),
-    journal: Journal.open(state_file("journal")),
+    journal: history,
     viewer: files,
     lock,
     stop,

@@ -15,6 +15,7 @@ pub data Trace {
   inputs: Contents,  // both the declared and the reported ones
   reported: List<Text>,
   outputs: Contents,
+  read_back: Map<Text, Contents> = Map(),  // for each output, the reported names that led to it
 }
 
 pub type Change =
@@ -84,6 +85,19 @@ pub fn Trace.has_read(self, name: Str, content: Content) -> Bool {
   claim result == is_same(@inputs.get(name), content)
 
   @inputs.get(name) is some(was) and was.matches(content)
+}
+
+// A reported name that led to one of the run's outputs becomes an input, as the run left it, if the
+// step no longer has that output.
+pub fn Trace.adopt_dropped_outputs(edit self, step: Step) {
+  declared = Set.of(step.outputs.map(file => Text(file)))
+  for output, names in @read_back {
+    if declared.has(output) { continue }
+    for name, content in names {
+      if not @inputs.has(name) { @inputs[name] = content }
+      @reported.push(name)
+    }
+  }
 }
 
 // Compares only the contents that are in `now`, so a caller can leave out files that are yet to be

@@ -4,6 +4,7 @@ import io
 import json { Json }
 import system { FileTime }
 import ./freshness { Trace }
+import ./plan { Step }
 
 pub type Entry =
   | started(step: Text)
@@ -97,6 +98,12 @@ pub fn Journal.last_reported(self, step: Str) -> [Text] {
   past = @steps.get(step) else return []
   trace = past.last_success else return []
   trace.reported
+}
+
+// This isn't saved, since a later build file may give the step those outputs again.
+pub fn Journal.adopt_dropped_outputs(edit self, step: Step) {
+  edit past = @steps.get(step.name) else return
+  if edit past.last_success is some(trace) { trace.adopt_dropped_outputs(step) }
 }
 
 // The entries are on the disk when this returns.

@@ -77,3 +77,9 @@ test "a file has changed if its time or its bytes have, but not if it just can't
   )
   expect not Standing { ..noted, sha256: each(noted.sha256, none) }.differs_from(noted)
 }
+
+test "a success that was saved without the outputs that it read back still opens" {
+  trace = `{"command":"c","inputs":{},"reported":[],"outputs":{}}`
+  io.save("journal", `{"succeeded":["a",` + trace + "]}\n")
+  expect Journal.open("journal").past("a").last_success?.command == "c"
+}

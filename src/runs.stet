@@ -321,6 +321,7 @@ fn Builder.attempt_of(edit self, ending: Ending) -> Attempt {
     return Attempt { trace, failure: failure else :unreadable("its report", "{e}") }
   }
 
+  trace.read_back = @read_back(id, reported, trace.outputs)
   watched = @files_to_watch(id, reported) + @linked_outputs(id)
   for at, file in watched {
     invariant every name, content in trace.inputs {
@@ -374,12 +375,45 @@ fn Builder.stand_ins(edit self, id: Size, name: Text) -> List<Text> {
     return others.map(place => places.shorten(@viewer.root, place))
   }
 
+  @with_twin(name, route)
+}
+
+// An absolute name may have come from $PWD, and then a copy of the project reads its own file
+// instead. Nothing shows whether it did, so the file is watched under both names.
+fn Builder.with_twin(self, name: Text, route: [Text]) -> List<Text> {
   if not name.starts_with("/") { return [name] }
 
-  // An absolute name may have come from $PWD, and then a copy of the project reads its own file
-  // instead. Nothing shows whether it did, so the file is watched under both names.
   twins = ([name] + route).filter_map(place => places.relative(@viewer.root, place))
   [name] + twins.first_items(1)
+}
+
+// For each output that the step `id` reported, the names to watch if it stops being one.
+fn Builder.read_back(
+  edit self,
+  id: Size,
+  reported: [Text],
+  outputs: Contents,
+) -> Map<Text, Contents> {
+  claim identical(self, Builder { ..old self, viewer: @viewer }) and @viewer.remembers(old @viewer)
+
+  var names_at = Map<Text, List<Text>>()
+  for name in reported {
+    route = @viewer.route(name)
+    for place in route.filter(place => @makers.get(place) == id) {
+      names_at.get_or_insert(place, []).append(@with_twin(name, route))
+    }
+  }
+
+  var found = Map<Text, Contents>()
+  if names_at.is_empty() { return found }
+
+  for output, content in outputs {
+    place = places.of_output(@viewer.root, output).last() else panic("a route has an end")
+    names = names_at.get(place) else continue
+    found[output] = Map.of(names, name => (name, content))
+  }
+
+  found
 }
 
 // The other steps' outputs and leftovers that this one's outputs are links to. They count as read,
