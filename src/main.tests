@@ -398,6 +398,26 @@ test "an edit is seen in a header whose name has a backslash before a colon" wit
   })
 }
 
+test "a # only begins a depfile's comment where it begins a word" with scenarios {
+  steps = ["a", "b", "c"].map(name => {
+    step(name, "read {name}.d; write $DEPFILE; write {name}.o", "", "{name}.o")
+  })
+
+  with_project(steps, () => {
+    write_file("a.d", "a.o: src/C#.txt src/main.rs\n")
+    write_file("b.d", "b.o: src/F#.txt\n\nsrc/F#.txt:\n\n# env-dep:MODE=fast\n")
+    write_file("c.d", "#c.o: src/F#.txt\nc.o: src/C\\#.txt #old src/main.rs\n")
+    for file in ["src/C#.txt", "src/F#.txt", "src/main.rs"] { write_file(file, "one") }
+    expect build("-j 1") == steps.map(each => "ran {each.name}: it had no earlier success")
+    for file in ["src/F#.txt", "src/main.rs"] { write_file(file, "two") }
+    expect build("-j 1") == [
+      "ran a: input src/main.rs changed",
+      "ran b: input src/F#.txt changed",
+      "skipped c: nothing changed",
+    ]
+  })
+}
+
 test "a step may report /dev/null, and write to it" with scenarios {
   steps = [
     step("n", "include /dev/null; write e", "", "e"),
