@@ -37,6 +37,8 @@ table Name | meant: Str | written: Str {
   accented | "é.h"      | "é.h"
   spaced   | "my a.h"   | `my\ a.h`
   hashed   | "#1.h"     | `\#1.h`
+  sharp    | "C#.txt"   | "C#.txt"
+  numbered | "no #1.h"  | `no\ #1.h`
   dollar   | "$x.h"     | "$$x.h"
   colon    | "x:y.h"    | "x:y.h"
 }
@@ -44,6 +46,7 @@ table Name | meant: Str | written: Str {
 table Targets   | written: Str {
   one           | "a.o"
   two           | "a.o a.d"
+  sharp         | "C#.o"
   escaped_space | `my\ a.o`
   escaped_colon | `a\:b.o`
   backslash     | `a\\`
@@ -81,17 +84,22 @@ test "a word that ends in a colon ends the targets, even after another colon" {
   expect prerequisites("x:y.o: a.c\nC:/b.o : b.c\n").join("|") == "a.c|b.c"
 }
 
+test "a comment may follow any gap, or the colon that ends the targets" {
+  expect prerequisites("a.o:" + each(Gap.all).written + "#b.h c.h") == []
+}
+
 test "a colon that's escaped or in a comment doesn't make a rule" {
   expect prerequisites(each(`a.o\:a.c`, "a.c #x:y")) fails NotARule {}
 }
 
-// Spells a name as gcc does. Some other tools escape its colons too.
-fn escape(name: Str, escapes_colons: Bool) -> Text {
+// Spells a name as gcc does. Some other tools escape its colons too, and some leave a # as it is.
+// That can't be told from a comment or from an escape, if it comes first or after a backslash.
+fn escape(name: Str, escapes_colons: Bool, escapes_hashes: Bool) -> Text {
   var written = "", backslashes = 0
   for char in name.chars {
     match char {
       ' ' => written += `\`.repeat(backslashes + 1)
-      '#' => written += `\`
+      '#' if escapes_hashes or written.is_empty() or backslashes > 0 => written += `\`
       ':' if escapes_colons => written += `\`
       '$' => written += "$"
       else => {}
@@ -107,10 +115,11 @@ fn escape(name: Str, escapes_colons: Bool) -> Text {
 test "the file that a tool meant is watched, whatever is in its name" (
   names: List<List<Piece>>,
   escapes_colons: Bool,
+  escapes_hashes: Bool,
 ) {
   // No rule can name a file with a newline.
   meant = names.map(pieces => pieces.map(piece => piece.text).join("").replace("\n", "") + ".h")
-  written = meant.map(name => escape(name, escapes_colons)).join(" ")
+  written = meant.map(name => escape(name, escapes_colons, escapes_hashes)).join(" ")
   found = prerequisites("a.o: {written}")
   expect meant.all(name => found.has(name))
 }
