@@ -71,7 +71,8 @@ README.md gives the limits to these.
   missing reported one doesn't, and the step runs again when it appears.
 - A report that's a link is read through it. Whatever a command leaves in place of a report, or of the folder
   of reports, is removed without following a link, so a file or a folder that's moved there is lost.
-- The depfile `a.o::a.c` names a.c, as it does for make.
+- The depfile `a.o::a.c` names a.c, as it does for make. The colon that ends the targets ends a word, so in
+  `a.o:#b` the `#` begins a comment.
 - A step's report of its own output is ignored. A link that the name passes through on the way to that
   output is an input, and if the output is a link, so is all that it leads to.
 - Once such a file is dropped from the step's outputs, it's a reported input like any other, as the step's

@@ -64,7 +64,7 @@ fn split_words(line: Str, colons: Colons) -> List<Text> {
         _ = word.pop()
         word.push_char(char)
       }
-      '#' => break
+      '#' if word.is_empty() => break
       else => word.push_char(char)
     }
 
