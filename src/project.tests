@@ -106,6 +106,13 @@ fn act(words: [Str], edit text: Text) {
       fail Stopped {}
     }
     ["sync", file] => for name in [file, places.folder_of(file), "."] { io.sync(places.path(name)) }
+    // If the file can't be read, it does the rest and then fails.
+    ["read_or", file, ..] => if io.exists(places.path(file)) {
+      act(["read", file], edit text)
+    } else {
+      act(words[2..], edit text)
+      fail Stopped {}
+    }
     ["fail"] => fail Stopped {}
     ["die"] => fail Killed {}
     else => panic("unknown action")

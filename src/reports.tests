@@ -28,6 +28,26 @@ test "a source that a stopped run linked its report to is left alone" with scena
   })
 }
 
+test "a file that one report names is made, though the other is gone or cut short" with scenarios {
+  steps = [
+    step("c", "report g.h; read_or g.h remove $DEPFILE; write out/c", "", "out/c"),
+    step("d", "report h.h; read_or h.h depfile out/d; write out/d", "", "out/d"),
+    step("e", "depfile out/e: k.h; read_or k.h remove $READS; write out/e", "", "out/e"),
+  ]
+
+  makers = ["g", "h", "k", "z"].map(name => step(name, "write {name}.h", "", "{name}.h"))
+  with_project(steps + makers, () => {
+    expect build("-j 1 -t out") == [
+      "ran c: it had no earlier success; then again because it read g.h before g had made it",
+      "ran d: it had no earlier success; then again because it read h.h before h had made it",
+      "ran e: it had no earlier success; then again because it read k.h before k had made it",
+      "ran g: it had no earlier success",
+      "ran h: it had no earlier success",
+      "ran k: it had no earlier success",
+    ]
+  })
+}
+
 // What a command puts at the place AT.
 table Thing     | actions: Str {
   nothing       | ""
