@@ -71,7 +71,7 @@ fn act(words: [Str], edit text: Text) {
       act(["report", file], edit text)
       act(["follow", file], edit text)
     }
-    ["follow", file] => for action in io.read_text(places.path(file)).split(';') {
+    ["follow", file] => for action in expand(io.read_text(places.path(file))).split(';') {
       act(action.words().list(), edit text)
     }
     ["quote", ..] => text += words[1..].join(" ") + ";"
@@ -98,6 +98,7 @@ fn act(words: [Str], edit text: Text) {
     ["remove", file] => io.remove(places.path(file), durable: false)
     ["remove_tree", top] => io.remove_tree(places.path(top), durable: false)
     ["folder", name] => io.make_folders(places.path(name), durable: false)
+    ["pipe", name] => file_details.make_pipe(places.path(name), 0o644)
     ["rename", from, to] => io.rename(places.path(from), places.path(to))
     ["link", target, name] => file_details.make_symlink(places.path(target), places.path(name))
     ["hard_link", file, name] => file_details.make_hard_link(places.path(file), places.path(name))

@@ -49,16 +49,17 @@ test "a file that one report names is made, though the other is gone or cut shor
 }
 
 // What a command puts at the place AT.
-table Thing     | actions: Str {
-  nothing       | ""
-  file          | "say junk; write AT"
-  file_link     | "link /here/source AT"
-  folder_link   | "link /here/mine AT"
-  dangling_link | "link /here/unmade AT"
-  looping_link  | "link AT AT"
-  null_link     | "link /dev/null AT"
-  hard_link     | "hard_link source AT"
-  folder        | "folder AT; link /here/source AT/file; link /here/mine AT/folder"
+table Thing     | can_be_read: Bool | actions: Str {
+  nothing       | false             | ""
+  file          | true              | "say junk:; write AT"
+  file_link     | true              | "link /here/source AT"
+  folder_link   | false             | "link /here/mine AT"
+  dangling_link | false             | "link /here/unmade AT"
+  looping_link  | false             | "link AT AT"
+  null_link     | true              | "link /dev/null AT"
+  hard_link     | true              | "hard_link source AT"
+  pipe          | false             | "pipe AT"
+  folder        | false             | "folder AT; link /here/source AT/file; link /here/mine AT/folder"
 }
 
 fn Thing.put_at(self, place: Str) -> Text { "remove_tree AT; {@actions};".replace("AT", place) }
@@ -112,5 +113,50 @@ test "whatever commands put in place of their reports, my files stay, and later 
     declare([step("a", "report source", "", ""), step("b", "depfile b: source", "", "")])
     _ = build()
     expect my_files() == before
+  })
+}
+
+// How a command reports g.h, and the report that it doesn't use.
+table Way | action: Str      | other: Str {
+  list    | "report g.h"     | "$DEPFILE"
+  rules   | "depfile o: g.h" | "$READS"
+}
+
+test "a step that read a stale file runs again, whatever becomes of its other report"
+    with scenarios {
+  set_time_limit(120s)
+  way = each(Way.all)
+  thing = each(Thing.all)
+  end = each(End.success, :failure, :death, :timeout)
+  steps = [
+    step("a", "{way.action}; follow g.h; write o", "", "o"),
+    step("g", "quote say fresh; write g.h", "", "g.h"),
+  ]
+
+  with_project(steps, () => {
+    for file in ["source", "mine/file"] { write_file(file, "# mine\n") }
+    write_file("g.h", thing.put_at(way.other) + end.last_action)
+    expect build("-t a --timeout 10") == [
+      "ran a: it had no earlier success; then again because it read g.h before g had made it",
+      "ran g: it had no earlier success",
+    ]
+    expect read_file("o") == "fresh"
+  })
+}
+
+test "a step that read nothing stale fails after one run, just if a report can't be read"
+    with scenarios {
+  way = each(Way.all)
+  thing = each(Thing.all)
+  command = "{way.action}; {thing.put_at(way.other)} say x; write runs"
+  with_project([step("a", command, "", "")], () => {
+    for file in ["g.h", "source", "mine/file", "junk:"] { write_file(file, "# mine\n") }
+    if thing.can_be_read {
+      expect build() == ["ran a: it had no earlier success"]
+    } else {
+      expect build(exit_code: 1)[0].starts_with("failed a: its report can't be read")
+    }
+
+    expect read_file("runs") == "x"
   })
 }

@@ -275,6 +275,10 @@ spec fn Builder.is_watched(self, id: Size, name: Text, files: [Text]) -> Bool {
       ))
 }
 
+spec fn Builder.is_unreadable(self, file: Str) -> Bool {
+  @viewer.looks.get(file) is some(look) and look.content is :unreadable(_)
+}
+
 fn Builder.attempt_of(edit self, ending: Ending) -> Attempt {
   claim identical(self, Builder { ..old self, viewer: @viewer })
 
@@ -289,13 +293,16 @@ fn Builder.attempt_of(edit self, ending: Ending) -> Attempt {
       })
   }
 
-  // A success's trace has every reported file too, apart from the step's own outputs.
-  claim if succeeds and result.failure is none {
+  // It has every reported file too, however the run ended, apart from the step's own outputs. One
+  // that can't be read may be left out, and then the run fails.
+  claim if succeeds {
     any Report.collect(_) returned reported {
       any Builder.files_to_watch(_, id, names) returned watched {
         id == ending.step
           and names == reported
-          and (every file in watched { result.trace.has_reported(file) })
+          and (every file in watched {
+            result.trace.has_reported(file) or (result.failure is not none and @is_unreadable(file))
+          })
       }
     }
   }
@@ -328,8 +335,8 @@ fn Builder.attempt_of(edit self, ending: Ending) -> Attempt {
       content is :unsteady or @held_still(id, name, content)
     }
 
-    invariant if failure is none {
-      every done in watched[..at] { trace.has_reported(done) }
+    invariant every done in watched[..at] {
+      trace.has_reported(done) or (failure is not none and @is_unreadable(done))
     }
 
     content = @content_read(id, file)
