@@ -69,6 +69,8 @@ README.md gives the limits to these.
 - Interruptions that were recorded before leftovers were kept only make their own step run again.
 - A missing declared input blocks its step, even if it was made and then removed in this build. A
   missing reported one doesn't, and the step runs again when it appears.
+- A report can't be read if it's gone, a folder, a pipe or a device other than /dev/null. Nor can a depfile
+  with a line that isn't a rule, and then none of its lines count.
 - A report that's a link is read through it. Whatever a command leaves in place of a report, or of the folder
   of reports, is removed without following a link, so a file or a folder that's moved there is lost.
 - The depfile `a.o::a.c` names a.c, as it does for make. The colon that ends the targets ends a word, so in

@@ -1,5 +1,6 @@
 // The files through which a command reports what else it read.
 import exec
+import file_details
 import io
 import system
 import ./depfile
@@ -9,6 +10,9 @@ const folder = "reports"
 
 // `state_folder` is absolute, so that a command can still report after a cd.
 pub data Report { state_folder: Text, step: Size }
+
+// Each name comes once. `problem` is why one of the two files couldn't be read.
+pub data Reported { names: List<Text>, problem: Text? }
 
 fn Report.list_file(self) -> Text { "{folder}/{@step}.reads" }
 fn Report.rules_file(self) -> Text { "{folder}/{@step}.d" }
@@ -30,21 +34,43 @@ pub fn Report.begin(self) -> List<exec.EnvVar> {
   ]
 }
 
-// Returns each reported name once, and removes the report.
-pub fn Report.collect(self) -> List<Text> {
-  list = @read(@list_file())
-  var names = Set.of(depfile.prerequisites(@read(@rules_file())))
-  for line in list.lines() {
-    if not line.is_empty() { names.add(line) }
+// Reads each file that can be read, and removes the report.
+pub fn Report.collect(self) -> Reported {
+  claim Report.read_list called and Report.read_rules called
+  claim every Report.read_list(_) returned names { names.all(name => result.names.has(name)) }
+  claim every Report.read_rules(_) returned names { names.all(name => result.names.has(name)) }
+
+  var problem: Text? = none
+  from_list = @read_list() catch e {
+    problem = "{e}"
+    []
+  }
+
+  from_rules = @read_rules() catch e {
+    problem = problem else "{e}"
+    []
   }
 
   // What can't be removed now is left to the step's next `begin`.
   @remove_from(io.Folder.open_to_edit(places.path(@state_folder))) catch _ {}
-  names.keys()
+  Reported { names: Set.of(from_rules + from_list).keys(), problem }
 }
 
+fn Report.read_list(self) -> List<Text> {
+  @read(@list_file()).lines().filter(line => not line.is_empty()).map(line => Text(line))
+}
+
+fn Report.read_rules(self) -> List<Text> { depfile.prerequisites(@read(@rules_file())) }
+
+// A pipe or a device might never end, so only /dev/null will do.
 fn Report.read(self, file: Str) -> Text {
-  system.decode_file_name(io.read(places.path(@absolute(file))))
+  name = @absolute(file)
+  opened = file_details.open_regular_file(places.path(name)) catch e {
+    if e.reason is :not_file and places.route("/", name).last() == "/dev/null" { return "" }
+    fail e
+  }
+
+  system.decode_file_name(opened.read_all())
 }
 
 // A command may have put anything there. A link is removed, and not what it leads to.

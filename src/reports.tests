@@ -150,7 +150,8 @@ test "a step that read nothing stale fails after one run, just if a report can't
   thing = each(Thing.all)
   command = "{way.action}; {thing.put_at(way.other)} say x; write runs"
   with_project([step("a", command, "", "")], () => {
-    for file in ["g.h", "source", "mine/file", "junk:"] { write_file(file, "# mine\n") }
+    // A list of names takes "junk:" and "# mine" for files, and a missing one would cost a run.
+    for file in ["g.h", "source", "mine/file", "junk:", "# mine"] { write_file(file, "# mine\n") }
     if thing.can_be_read {
       expect build() == ["ran a: it had no earlier success"]
     } else {

@@ -299,7 +299,7 @@ fn Builder.attempt_of(edit self, ending: Ending) -> Attempt {
     any Report.collect(_) returned reported {
       any Builder.files_to_watch(_, id, names) returned watched {
         id == ending.step
-          and names == reported
+          and names == reported.names
           and (every file in watched {
             result.trace.has_reported(file) or (result.failure is not none and @is_unreadable(file))
           })
@@ -323,13 +323,14 @@ fn Builder.attempt_of(edit self, ending: Ending) -> Attempt {
   var failure = ending.failure() else output_failure(trace.outputs)
   for file in step.inputs { trace.inputs[file] = @content_read(id, file) }
 
-  reported = @report(id).collect() catch e {
+  reported = @report(id).collect()
+  if reported.problem is some(why) {
     if tasks.is_canceled() { fail Interrupted {} }
-    return Attempt { trace, failure: failure else :unreadable("its report", "{e}") }
+    failure = failure else :unreadable("its report", why)
   }
 
-  trace.read_back = @read_back(id, reported, trace.outputs)
-  watched = @files_to_watch(id, reported) + @linked_outputs(id)
+  trace.read_back = @read_back(id, reported.names, trace.outputs)
+  watched = @files_to_watch(id, reported.names) + @linked_outputs(id)
   for at, file in watched {
     invariant every name, content in trace.inputs {
       content is :unsteady or @held_still(id, name, content)

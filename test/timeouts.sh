@@ -38,6 +38,16 @@ expect_text child tidied
 expect_text stray tidied
 if kill -0 "$(cat pid)" 2> /dev/null; then echo "a process outlived its limit"; exit 1; fi
 
+# Nothing will ever write to these reports, or stop doing so.
+build 30 '2 steps, 2 failed' -j 2 <<'END'
+{"steps": [
+  {"name": "pipe", "timeout": 1, "command": "r=$REBUILD_DEPFILE; rm \"$r\"; mkfifo \"$r\"; echo > \"$r\""},
+  {"name": "endless", "command": "ln -sf /dev/zero \"$REBUILD_READS\""}
+]}
+END
+expect_text out 'failed  pipe: timed out after 1 s'
+expect_text out "failed  endless: its report can't be read"
+
 # The command ends in time, but the builder is suspended until after the limit.
 cat > build.json <<'END'
 {"steps": [{"name": "quick", "timeout": 2, "command": "echo > began; read line < go; seq 1000"}]}
