@@ -58,6 +58,9 @@ pub fn Commands.start(edit self, id: Size, step: Step, take settings: List<exec.
       and stop.grace == 2s
   }
 
+  // All that it starts is watched, and gets 2 s after its exit to end.
+  claim before exec.start(_, given) { given.group is :tree(time) and time == 2s }
+
   options = exec.Start {
     settings,
     output: :pipe,

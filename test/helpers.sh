@@ -48,3 +48,76 @@ expect_text out 'failed  server: it left processes running, which were killed'
 expect_text out 'failed  limited: timed out after 1 s'
 build '4 steps, 2 skipped, 2 not needed' -t use
 expect_text g whole
+
+# Each way of leaving a helper, with each exit code. A quick one writes the output and the report.
+project kinds < /dev/null
+echo 1 > source
+cat > quick <<'END'
+sleep 0.5; echo source > "$REBUILD_READS"; cat source > "$1"; exit 9
+END
+cat > slow <<'END'
+echo $$ > "$1"; trap '' TERM; exec sleep 60
+END
+for helper in quick slow; do
+  for code in 0 3; do
+    n=0
+    for way in '@ &' '@ > /dev/null 2>&1 &' 'setsid @ &' 'setsid @ >&- 2>&- &' '( (@ &) & ) &'; do
+      n=$((n + 1))
+      name=$helper$code.$n
+      line="${way%@*}sh $helper $name${way#*@} exit $code"
+      echo "{\"name\": \"$name\", \"outputs\": [\"$name\"], \"command\": \"$line\"},"
+    done
+  done
+done | sed '1s/^/{"steps": [/; $s/,$/]}/' > build.json
+build '20 steps, 5 ran, 15 failed' -j 20
+mv out first
+echo 2 > source
+build '20 steps, 5 ran, 15 failed' -j 20
+for n in $(seq 5); do
+  expect_text first "ran     quick0.$n: it had no earlier success"
+  expect_text out "ran     quick0.$n: input source changed"
+  expect_text "quick0.$n" 2
+  expect_text out "quick3.$n: exit code 3 (it had to run because it had no earlier success)"
+  expect_text out "slow0.$n: it left processes running, which were killed (it had to run because its last run was interrupted)"
+  expect_text out "slow3.$n: exit code 3 (it had to run because its last run was interrupted)"
+done
+for pid in $(cat slow?.?); do
+  if kill -0 "$pid" 2> /dev/null; then echo "a helper outlived its build"; exit 1; fi
+done
+
+# A helper keeps its command's job. A command that leaves none costs no wait, or these would take 40 s.
+{
+  echo '{"steps": [{"name": "first", "command": "(sleep 0.5; echo > done) &"}'
+  seq 20 | sed 's/.*/, {"name": "&", "command": "test -f done"}/'
+  echo ']}'
+} > serial.json
+build '21 steps, 21 ran' -j 1 serial.json
+
+# The build is stopped when only a helper is left, which then tidies up and exits with 0.
+project stopped <<'END'
+{"steps": [{"name": "a", "outputs": ["g"], "command": "echo > g; [ -f tidied ] || sh helper $$ &"}]}
+END
+cat > helper <<'END'
+trap 'echo > tidied; exit 0' TERM
+while grep -qs '^State:.[^Z]' "/proc/$1/status"; do sleep 0.01; done
+sleep 60 &
+kill -s TERM "$(cat builder)"
+wait
+END
+sh -c 'echo $$ > builder; exec "$PROGRAM"' > out 2> err &
+wait $! 2> /dev/null && { echo "the stopped build succeeded: $(cat out)"; exit 1; }
+expect_text out 'stopped a'
+[ -f tidied ] || { echo "the helper had no time to clean up"; exit 1; }
+build '1 step, 1 ran'
+expect_text out 'a: its last run was interrupted'
+
+# The builder is hashing until a helper has printed more than a pipe holds. No step has a time limit.
+project busy <<'END'
+{"steps": [
+  {"name": "chatty", "command": "(sleep 0.5; printf '%0300000d' 0; : > huge) &"},
+  {"name": "first", "command": "echo > f", "outputs": ["f"]},
+  {"name": "check", "command": "true", "inputs": ["f", "huge"]}
+]}
+END
+truncate -s 500G huge
+build '3 steps, 3 ran' -j 2
