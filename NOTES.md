@@ -22,6 +22,7 @@ None.
 10. A command that ends within its time limit is never said to have timed out.
 11. Whatever a command does with its reports, and however a build ends, the builder changes no file of mine
     but the steps' outputs.
+12. A run never counts as a success while something that it started is still running.
 
 README.md gives the limits to these.
 
@@ -48,11 +49,13 @@ README.md gives the limits to these.
 - Adding or dropping a declared input reruns the step, unless the step also reported that file.
 - A file's permissions and times aren't part of its content.
 - After a failure, the steps that don't need the failed one carry on. What it wrote stays, to look at.
-- A step fails if it doesn't make an output, leaves a process running, or reports something that can't
-  be read, such as a folder or a device other than /dev/null.
+- A step fails if it doesn't make an output, or reports something that can't be read, such as a folder or
+  a device other than /dev/null.
 - A command that's killed, or that exits with 129 to 192 as a shell then does, counts as interrupted.
-  So does one that's stopped for using the terminal, that leaves a process running, or that times out,
+  So does one that's stopped for using the terminal, whose helpers have to be killed, or that times out,
   even if it then exits with 0.
+- Helpers get their 2 s however the command ended, and no SIGTERM when those are up. If the time limit or a
+  stop signal comes first, they get SIGTERM and 2 s from then.
 - A run that timed out runs again if it may have read a stale file, but never just for running out of time.
 - Each run of a step gets its whole time limit. The limit isn't part of the command, so changing it reruns
   nothing.

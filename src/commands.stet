@@ -10,6 +10,9 @@ import ./plan { Step, Timeout }
 // How long a command has to clean up, between SIGTERM and SIGKILL.
 pub const grace = 2s
 
+// How long what a command started has to end by itself, once the command has exited.
+const linger = 2s
+
 // A longer line is printed in pieces, so that no command can fill the builder's memory.
 const max_held_bytes = 64 << 10
 
@@ -65,8 +68,8 @@ pub fn Commands.start(edit self, id: Size, step: Step, take settings: List<exec.
     settings,
     output: :pipe,
     error: :same_as_output,
-    // Nothing that the command started is left to write to its outputs after it has ended.
-    group: :tree(0s),
+    // It only counts as ended once nothing that it started is left to write to its outputs.
+    group: :tree(linger),
     extra_fds: if @lock is some(lock) { [lock] } else { [] },
     first_extra_fd: 10,  // Shell scripts use the ones below this.
     input_permit: exec.any_input(),
@@ -81,8 +84,8 @@ pub fn Commands.start(edit self, id: Size, step: Step, take settings: List<exec.
   @printers[id] = Printer { name: step.name }
   if step.timeout is some(limit) { @limits[id] = limit }
 
-  // A long series of starts may outlast a limit.
-  if not @limits.is_empty() { @poll() }
+  // A long series of starts may outlast a limit, or the time that a helper has to print in.
+  @poll()
 }
 
 // Waits for at least one command to end, or for the task to be canceled.
@@ -94,9 +97,10 @@ pub fn Commands.wait(edit self) -> List<Ending> {
 }
 
 // Keeps to the limits during `work`, which has to yield now and then. Otherwise a command could run
-// past its limit, or use it up in waiting for its output to be read.
+// past its limit, or use it up in waiting for its output to be read. Even if it has no limit, the
+// helpers that outlive it do.
 pub fn Commands.tend_during<E>(edit self, work: fn() fails E) {
-  if @limits.is_empty() { return work() }
+  if @running.is_empty() { return work() }
 
   tasks.cancel_when_with(edit self, work, (edit commands) => {
     while tasks.yield_now() { commands.tend() }
