@@ -90,6 +90,17 @@ pub fn Trace.has_read(self, name: Str, content: Content) -> Bool {
 // A reported name that led to one of the run's outputs becomes an input, as the run left it, if the
 // step no longer has that output.
 pub fn Trace.adopt_dropped_outputs(edit self, step: Step) {
+  claim every output, names in old @read_back {
+    if not step.makes(output) {
+      every name, _ in names { @has_reported(name) }
+    }
+  }
+
+  // Nothing that the run recorded is lost or changed.
+  claim @command == old @command and @outputs == old @outputs
+  claim every name in old @reported { @reported.has(name) }
+  claim every name, content in old @inputs { @inputs.get(name) == content }
+
   declared = Set.of(step.outputs.map(file => Text(file)))
   for output, names in @read_back {
     if declared.has(output) { continue }

@@ -21,6 +21,7 @@ pub data Step is Json {
 }
 
 pub spec fn Step.declares(self, file: Str) -> Bool { @inputs.any(input => input == file) }
+pub spec fn Step.makes(self, file: Str) -> Bool { @outputs.any(output => output == file) }
 
 pub type Targets = List<Text> where not it.is_empty(), "can't be empty"
 
