@@ -80,9 +80,8 @@ README.md gives the limits to these.
   `a.o:#b` the `#` begins a comment.
 - A step's report of its own output is ignored. A link that the name passes through on the way to that
   output is an input, and if the output is a link, so is all that it leads to.
-- Once such a file is dropped from the step's outputs, it's a reported input like any other, as the step's
-  last success left it. A success that was recorded before these reports were kept still ignores it, until
-  the step next runs.
+- Once that output is dropped, it's compared with what the step's last success left. A success that was
+  recorded before such reports were kept still ignores it, until the step next runs.
 - A project file that's reported by an absolute name is watched by its relative name too. So in a copy of
   the project, the step runs again if the file changes in either the copy or the original.
 - A step that newly reports a file whose maker ran at the same time always runs again, since nothing
