@@ -1,12 +1,7 @@
 // Builds in which a step reports one of its own outputs, which is then dropped from its outputs.
 import server/scenarios { read_file, remove_file, write_file }
-import ./main
 import ./plan { Step }
-import ./project { build, declare, step }
-
-fn in_empty_project(scene: fn()) {
-  scenarios.run(main.main, autostart: false, other_programs: _ => project.shell(), scene)
-}
+import ./project { build, declare, in_empty_project, step }
 
 test "an edit is seen in a reported file that's no longer an output" with scenarios {
   command = "seed cfg 1; include cfg; write o"

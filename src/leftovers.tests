@@ -2,12 +2,9 @@
 import server/scenarios {
   HostProcess, power_loss, read_file, remove_file, run_command, start_command, wait, write_file,
 }
-import ./main
 import ./plan { Step }
-import ./project { account_lines, build, declare, step }
-
-fn in_empty_project(scene: fn()) {
-  scenarios.run(main.main, autostart: false, other_programs: _ => project.shell(), scene)
+import ./project {
+  account_lines, as_user, build, declare, expect_nothing_to_do, in_empty_project, step,
 }
 
 const abandoned = "it needs g from a, which was interrupted and no longer makes it"
@@ -40,10 +37,6 @@ test "a half-written file isn't trusted once its step is gone, until the user wr
     ]
     expect read_file("o") == "mine" and read_file("p") == "mine"
   })
-}
-
-fn as_user(command: Str) {
-  expect run_command("-c '{command}'", program: "sh").exit_code == 0
 }
 
 // The file out/g is made by either of two steps, or by none.
@@ -301,7 +294,7 @@ test "a leftover is trusted once it's made again in a folder that a step has jus
       step("b", "read out/g", "out/g", ""),
     ])
     _ = build()
-    expect build().all(line => line.ends_with(": nothing changed"))
+    expect_nothing_to_do()
   })
 }
 

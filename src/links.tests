@@ -1,12 +1,7 @@
 // Builds whose files are reached through links, which the user or the steps make and change.
 import server/scenarios { read_file, run_command, write_file }
-import ./main
 import ./plan { Step }
-import ./project { build, declare, step }
-
-fn in_empty_project(scene: fn()) {
-  scenarios.run(main.main, autostart: false, other_programs: _ => project.shell(), scene)
-}
+import ./project { build, declare, expect_nothing_to_do, in_empty_project, step }
 
 // Sends what's written in out/ to `folder`.
 fn configure(folder: Str) -> Step {
@@ -24,10 +19,6 @@ test "a step waits for an output whose folder is linked elsewhere during the bui
     _ = build("-j 1")
     expect read_file("result") == "fresh"
   })
-}
-
-fn expect_nothing_to_do() {
-  expect build().all(line => line.ends_with(": nothing changed"))
 }
 
 type Folder = debug | release

@@ -3,15 +3,7 @@ import server/scenarios {
   CommandResult, power_loss, read_file, remove_file, run_command, start_command, wait, write_file,
 }
 import ./plan { Step }
-import ./project { build, declare, step }
-
-fn with_project(steps: [Step], scene: fn()) {
-  scenarios.run(main, autostart: false, other_programs: _ => project.shell(), () => {
-    declare(steps)
-    write_file("source", "one")
-    scene()
-  })
-}
+import ./project { build, declare, step, with_project }
 
 fn chain() -> List<Step> {
   [
@@ -36,6 +28,7 @@ test "a build file that's missing or wrong is refused" with scenarios {
 
 test "an edit spreads only as far as outputs change" with scenarios {
   with_project(chain(), () => {
+    write_file("source", "one")
     expect build()
       == ["ran last: it had no earlier success", "ran first: it had no earlier success"]
     write_file("source", "one")
@@ -53,6 +46,7 @@ test "an edit spreads only as far as outputs change" with scenarios {
 
 test "an output that's lost or edited is made again" with scenarios {
   with_project(chain(), () => {
+    write_file("source", "one")
     _ = build()
     remove_file("out/size")
     write_file("final", "9")
@@ -109,6 +103,7 @@ test "as many commands run at once as are allowed" with scenarios {
 
 test "a step whose input is edited while it runs, even back again, runs again" with scenarios {
   with_project([step("a", "sleep 2; read source; sleep 2; write a", "source", "a")], () => {
+    write_file("source", "one")
     process = start_command("")
     wait(1s)
     write_file("source", "two")
@@ -120,6 +115,7 @@ test "a step whose input is edited while it runs, even back again, runs again" w
 
 test "a step that changes its own input fails in the end" with scenarios {
   with_project([step("a", "say !; write source", "source", "")], () => {
+    write_file("source", "one")
     expect build(exit_code: 1)[0].starts_with("failed a: its files kept changing")
     expect read_file("source") == "one!!!!"
   })
@@ -131,6 +127,7 @@ fn generator() -> Step {
 
 test "a reported file is an input from then on, even if it wasn't there" with scenarios {
   with_project([step("a", "include source; report extra; write a", "", "a")], () => {
+    write_file("source", "one")
     _ = build()
     expect build() == ["skipped a: nothing changed"]
     file = each("source", "extra")
@@ -143,6 +140,7 @@ test "a step that asks for a file before it's made runs again, and next time wai
   file = each("gen/h", "/here/./gen/h")
   jobs = each("-j 1", "-j 2")
   with_project([step("a", "include {file}; write a", "", "a"), generator()], () => {
+    write_file("source", "one")
     verb = if jobs == "-j 1" { "read" } else { "may have read" }
     expect build(jobs)[0]
       == "ran a: it had no earlier success; then again because it {verb} {file} before gen had made it"
@@ -160,6 +158,7 @@ test "an early read of an old file is only redone if the file comes out differen
   ]
   left_over = each("one", "stale")
   with_project(steps, () => {
+    write_file("source", "one")
     write_file("gen/h", left_over)
     lines = build("-j 1")
     expect lines[0].contains("again") == (left_over == "stale")
@@ -177,6 +176,7 @@ test "a stale read is noticed even if the maker ends before the reader" with sce
 
 test "a file that's read just after it's made isn't said to have been read before" with scenarios {
   with_project([step("a", "sleep 5; include gen/h; write a", "", "a"), generator()], () => {
+    write_file("source", "one")
     expect build()[0].ends_with("again because it may have read gen/h before gen had made it")
   })
 }
@@ -184,6 +184,7 @@ test "a file that's read just after it's made isn't said to have been read befor
 test "a newly reported file that's edited or removed during the run is noticed" with scenarios {
   is_removed = each(false, true)
   with_project([step("a", "include source; sleep 2; write a", "", "a")], () => {
+    write_file("source", "one")
     process = start_command("")
     wait(1s)
     if is_removed { remove_file("source") } else { write_file("source", "two") }
@@ -202,6 +203,7 @@ test "a link's target that's edited or replaced during the run is noticed, as is
   )
   declared = each("", "alias")
   with_project([step("setup", "link source alias", "", "")], () => {
+    write_file("source", "one")
     write_file("older", "two")
     _ = build()
     declare([
@@ -217,6 +219,7 @@ test "a reported file whose maker fails blocks the step only while it's still re
   broken = step("gen", "fail", "", "gen/h")
   reader = step("a", "include gen/h; write a", "", "a")
   with_project([reader, generator()], () => {
+    write_file("source", "one")
     _ = build()
     declare([reader, broken])
     expect build(exit_code: 1)[0] == "blocked a: it needs gen/h from gen, which failed"
@@ -261,6 +264,7 @@ test "a step may report its own output, but not a folder" with scenarios {
 test "a file that a step reads through a link of its own making is an input" with scenarios {
   linker = step("a", "link gen/h alias; include alias; write a", "", "a alias")
   with_project([linker, generator()], () => {
+    write_file("source", "one")
     if each(false, true) { write_file("gen/h", "stale") }
     _ = build("-j 1")
     expect read_file("a") == "one"
@@ -290,6 +294,7 @@ test "an interrupted step runs again, even if it left the bytes of its last succ
     step("b", "write b", "", "b"),
   ]
   with_project(steps, () => {
+    write_file("source", "one")
     _ = build()
     remove_file("a")
     process = start_command("")
@@ -318,6 +323,7 @@ test "Ctrl-C still gives an account, and finished work is kept" with scenarios {
 
 test "a build that can't write its own files says so, and accounts for every step" with scenarios {
   with_project(chain(), () => {
+    write_file("source", "one")
     write_file(".rebuild/clock/in-the-way", "")
     expect build(exit_code: 3)
       == ["stopped last: the build was stopped first", "stopped first: the build was stopped first"]
@@ -347,6 +353,7 @@ test "whatever fails during a build, the next one makes the right outputs" with 
   ]
 
   with_project(steps, () => {
+    write_file("source", "one")
     if each(false, true) { _ = build() }
     write_file("source", "two")
     ended = simulate(() => run_command("-j 2"))
@@ -359,6 +366,7 @@ test "whatever fails during a build, the next one makes the right outputs" with 
 
 test "outputs that a power cut took after their step's success are made again" with scenarios {
   with_project(chain(), () => {
+    write_file("source", "one")
     _ = build()
     power_loss()
     expect read_file("final") != "3"
@@ -371,6 +379,7 @@ test "a depfile reports inputs too, and one that isn't understood fails its step
   with_project(
     [step("a", "depfile a.o: source", "", ""), step("b", "depfile source", "", "")],
     () => {
+      write_file("source", "one")
       expect build(exit_code: 1)[1].starts_with("failed b: its report can't be read: the depfile")
       write_file("source", "two")
       expect build(exit_code: 1)[0] == "ran a: input source changed"

@@ -3,31 +3,12 @@ import json
 import server/scenarios {
   CommandResult, read_file, remove_file, run_command, start_command, wait, write_file,
 }
-import ./main
 import ./plan { Step }
-import ./project { build, declare, step }
-
-fn with_project(steps: [Step], scene: fn()) {
-  scenarios.run(main.main, autostart: false, other_programs: _ => project.shell(), () => {
-    declare(steps)
-    scene()
-  })
-}
-
-// Builds, and returns the whole account.
-fn account_of(arguments: Str, exit_code: Int = 0) -> List<Text> {
-  ended = run_command("-j 1 {arguments}")
-  expect ended.exit_code == exit_code
-  ended.stdout.lines().map(line => Text(line))
-}
+import ./project { account_of, as_user, build, declare, step, with_project }
 
 // Builds, and returns each step's heading and name.
 fn outcomes(arguments: Str, exit_code: Int = 0) -> Text {
   build("-j 1 {arguments}", exit_code).map(line => Text(line.cut(':').0)).join(", ")
-}
-
-fn as_user(command: Str) {
-  expect run_command("-c '{command}'", program: "sh").exit_code == 0
 }
 
 test "a target that fits nothing is refused before anything runs" with scenarios {

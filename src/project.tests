@@ -5,8 +5,22 @@ import json
 import system
 import tasks
 import server/scenarios { run_command, write_file }
+import ./main
 import ./places
 import ./plan { Step }
+
+// Plays the scene in an empty folder. Commands are run by `shell`, below.
+pub fn in_empty_project(scene: fn()) {
+  scenarios.run(main.main, autostart: false, other_programs: _ => shell(), scene)
+}
+
+// The same, with a build file that has these steps.
+pub fn with_project(steps: [Step], scene: fn()) {
+  in_empty_project(() => {
+    declare(steps)
+    scene()
+  })
+}
 
 pub fn step(name: Str, command: Str, inputs: Str, outputs: Str) -> Step {
   Step {
@@ -26,6 +40,22 @@ pub fn build(arguments: Str = "-j 4", exit_code: Int = 0) -> List<Text> {
   ended = run_command(arguments)
   expect ended.exit_code == exit_code
   account_lines(ended.stdout)
+}
+
+// Builds a step at a time, and returns the whole account as it's printed.
+pub fn account_of(arguments: Str = "", exit_code: Int = 0) -> List<Text> {
+  ended = run_command("-j 1 {arguments}")
+  expect ended.exit_code == exit_code
+  ended.stdout.lines().map(line => Text(line))
+}
+
+pub fn expect_nothing_to_do() {
+  expect build().all(line => line.ends_with(": nothing changed"))
+}
+
+// Runs a command by hand, outside any build.
+pub fn as_user(command: Str) {
+  expect run_command("-c '{command}'", program: "sh").exit_code == 0
 }
 
 pub fn account_lines(stdout: Str) -> List<Text> {

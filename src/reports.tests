@@ -1,15 +1,6 @@
 // Builds whose commands remove their reports, or put something else in their place.
 import server/scenarios { main_host, read_file, start_command, wait, write_file }
-import ./main
-import ./plan { Step }
-import ./project { build, declare, step }
-
-fn with_project(steps: [Step], scene: fn()) {
-  scenarios.run(main.main, autostart: false, other_programs: _ => project.shell(), () => {
-    declare(steps)
-    scene()
-  })
-}
+import ./project { build, declare, step, with_project }
 
 test "a source that a stopped run linked its report to is left alone" with scenarios {
   (report, deps) = each(("$READS", "h\n"), ("$DEPFILE", "o: h\n"))

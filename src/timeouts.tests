@@ -1,19 +1,11 @@
 // Builds whose steps have time limits.
 import server/scenarios { read_file, remove_file, run_command, start_command, write_file }
-import ./main
 import ./plan { Step, Timeout }
-import ./project { build, declare, step }
+import ./project { build, declare, step, with_project }
 
 const first_run = "(it had to run because it had no earlier success)"
 
 fn limited(timeout: Timeout, unlimited: Step) -> Step { Step { ..unlimited, timeout } }
-
-fn with_project(steps: [Step], scene: fn()) {
-  scenarios.run(main.main, autostart: false, other_programs: _ => project.shell(), () => {
-    declare(steps)
-    scene()
-  })
-}
 
 test "a step that times out fails after one run, and blocks only the steps that need it"
     with scenarios {
