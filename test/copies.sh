@@ -1,9 +1,6 @@
 #!/bin/sh
 # Builds a project with $PROGRAM, and then again after it's been copied or moved.
-set -eu
-top=$PWD
-
-build() { "$PROGRAM" > account 2> log || { echo "$PWD: $(cat account log)"; exit 1; }; }
+. "$(dirname "$0")/common.sh"
 
 # Builds $top/original/app, from the folder $2. Its step reads and reports $1, which the shell
 # expands. The step makes the link `own` and the file `usual`, and the user made the other links.
@@ -20,7 +17,7 @@ build_original() {
 {"steps": [{"name": "use", "outputs": ["result", "own", "usual"], "command":
   "ln -s g own; echo usual > usual; echo \"$1\" > \"\$REBUILD_READS\"; cat \"$1\" > result"}]}
 END
-  build
+  build 0
 }
 
 # Whichever file is edited, a copy's result is what its command would read now.
@@ -31,8 +28,8 @@ check_copy() {
     rm "$top/$edited"
     echo new > "$top/$edited"
     cd "$top/other/$2"
-    build
-    eval "cmp result \"$1\"" || { echo "$1 is stale after $edited: $(cat account)"; exit 1; }
+    build 0
+    eval "cmp result \"$1\"" || fail "$1 is stale after $edited: $(cat account)"
   done
 }
 
@@ -48,6 +45,6 @@ for name in h alias own config ../h; do
   build_original $name app
   mv "$top/original" "$top/other"
   cd "$top/other/app"
-  build
-  grep -q '^skipped use' account || { echo "$name was redone: $(cat account)"; exit 1; }
+  build 0
+  grep -q '^skipped use' account || fail "$name was redone: $(cat account)"
 done

@@ -1,26 +1,6 @@
 #!/bin/sh
 # Tries commands whose helpers outlive them, through the built program, $PROGRAM.
-set -eu
-
-# Builds, and checks the totals. No build here should come near 30 s.
-build() {
-  totals=$1
-  shift
-  timeout -s KILL 30 "$PROGRAM" "$@" > out 2> err || true
-  [ "$(tail -1 out)" = "$totals" ] || { echo "$PWD: expected '$totals', but got: $(tail out err)"; exit 1; }
-}
-
-expect_text() {
-  grep -qF -- "$2" "$1" || { echo "$PWD: expected '$2' in $1, but got: $(tail "$1")"; exit 1; }
-}
-
-# Moves to a new folder, whose build file is standard input.
-top=$PWD
-project() {
-  mkdir "$top/$1"
-  cd "$top/$1"
-  cat > build.json
-}
+. "$(dirname "$0")/common.sh"
 
 project tees <<'END'
 {"steps": [
@@ -30,7 +10,8 @@ project tees <<'END'
 END
 for _ in $(seq 10); do
   rm -f a b
-  build '2 steps, 2 ran'
+  build 0
+  expect_totals '2 steps, 2 ran'
   expect_text a hi
   expect_text b hi
 done
@@ -43,10 +24,12 @@ project ends <<'END'
   {"name": "limited", "command": "sleep 30 &", "timeout": 1}
 ]}
 END
-build '4 steps, 2 ran, 2 failed' -j 4
-expect_text out 'failed  server: it left processes running, which were killed'
-expect_text out 'failed  limited: timed out after 1 s'
-build '4 steps, 2 skipped, 2 not needed' -t use
+build 1 -j 4
+expect_totals '4 steps, 2 ran, 2 failed'
+expect_text account 'failed  server: it left processes running, which were killed'
+expect_text account 'failed  limited: timed out after 1 s'
+build 0 -t use
+expect_totals '4 steps, 2 skipped, 2 not needed'
 expect_text g whole
 
 # Each way of leaving a helper, with each exit code. A quick one writes the output and the report.
@@ -69,21 +52,21 @@ for helper in quick slow; do
     done
   done
 done | sed '1s/^/{"steps": [/; $s/,$/]}/' > build.json
-build '20 steps, 5 ran, 15 failed' -j 20
-mv out first
+build 1 -j 20
+expect_totals '20 steps, 5 ran, 15 failed'
+mv account first
 echo 2 > source
-build '20 steps, 5 ran, 15 failed' -j 20
+build 1 -j 20
+expect_totals '20 steps, 5 ran, 15 failed'
 for n in $(seq 5); do
   expect_text first "ran     quick0.$n: it had no earlier success"
-  expect_text out "ran     quick0.$n: input source changed"
+  expect_text account "ran     quick0.$n: input source changed"
   expect_text "quick0.$n" 2
-  expect_text out "quick3.$n: exit code 3 (it had to run because it had no earlier success)"
-  expect_text out "slow0.$n: it left processes running, which were killed (it had to run because its last run was interrupted)"
-  expect_text out "slow3.$n: exit code 3 (it had to run because its last run was interrupted)"
+  expect_text account "quick3.$n: exit code 3 (it had to run because it had no earlier success)"
+  expect_text account "slow0.$n: it left processes running, which were killed (it had to run because its last run was interrupted)"
+  expect_text account "slow3.$n: exit code 3 (it had to run because its last run was interrupted)"
 done
-for pid in $(cat slow?.?); do
-  if kill -0 "$pid" 2> /dev/null; then echo "a helper outlived its build"; exit 1; fi
-done
+for pid in $(cat slow?.?); do expect_gone "$pid"; done
 
 # A helper keeps its command's job. A command that leaves none costs no wait, or these would take 40 s.
 {
@@ -91,7 +74,8 @@ done
   seq 20 | sed 's/.*/, {"name": "&", "command": "test -f done"}/'
   echo ']}'
 } > serial.json
-build '21 steps, 21 ran' -j 1 serial.json
+build 0 -j 1 serial.json
+expect_totals '21 steps, 21 ran'
 
 # The build is stopped when only a helper is left, which then tidies up and exits with 0.
 project stopped <<'END'
@@ -104,12 +88,13 @@ sleep 60 &
 kill -s TERM "$(cat builder)"
 wait
 END
-sh -c 'echo $$ > builder; exec "$PROGRAM"' > out 2> err &
-wait $! 2> /dev/null && { echo "the stopped build succeeded: $(cat out)"; exit 1; }
-expect_text out 'stopped a'
-[ -f tidied ] || { echo "the helper had no time to clean up"; exit 1; }
-build '1 step, 1 ran'
-expect_text out 'a: its last run was interrupted'
+sh -c 'echo $$ > builder; exec "$PROGRAM"' > account 2> log &
+wait $! 2> /dev/null && fail "the stopped build succeeded: $(cat account)"
+expect_text account 'stopped a'
+[ -f tidied ] || fail "the helper had no time to clean up"
+build 0
+expect_totals '1 step, 1 ran'
+expect_text account 'a: its last run was interrupted'
 
 # The builder is hashing until a helper has printed more than a pipe holds. No step has a time limit.
 project busy <<'END'
@@ -120,4 +105,5 @@ project busy <<'END'
 ]}
 END
 truncate -s 500G huge
-build '3 steps, 3 ran' -j 2
+build 0 -j 2
+expect_totals '3 steps, 3 ran'

@@ -1,17 +1,7 @@
 #!/bin/sh
 # Runs a wide build, a long cycle and a large file through the built program, $PROGRAM.
-set -eu
-
-expect_totals() {
-  expected_code=$1 expected=$2
-  shift 2
-  code=0
-  "$PROGRAM" "$@" > account 2> log || code=$?
-  if [ "$code" != "$expected_code" ] || [ "$(tail -1 account)" != "$expected" ]; then
-    echo "expected '$expected', but got exit code $code: $(tail -n 3 account log)"
-    exit 1
-  fi
-}
+. "$(dirname "$0")/common.sh"
+time_limit=600
 
 # The first step finds out by running that it reads all the others' outputs.
 mkdir src
@@ -24,14 +14,19 @@ seq -f 'out/%g' 1000 > list
     sed 's|.*|, {"name": "&", "command": "cp src/& out/&", "inputs": ["src/&"], "outputs": ["out/&"]}|'
   echo ']}'
 } > build.json
-expect_totals 0 '1,001 steps, 1,001 ran' -j 64
+build 0 -j 64
+expect_totals '1,001 steps, 1,001 ran'
 seq 1000 | cmp - all
-expect_totals 0 '1,001 steps, 1,001 skipped'
+build 0
+expect_totals '1,001 steps, 1,001 skipped'
 echo 1001 >> src/1000
-expect_totals 0 '1,001 steps, 2 ran, 999 skipped'
+build 0
+expect_totals '1,001 steps, 2 ran, 999 skipped'
 seq 1001 | cmp - all
-expect_totals 0 '1,001 steps, 1,000 skipped, 1 not needed' -t out
-expect_totals 0 '1,001 steps, 1,001 skipped' -t all
+build 0 -t out
+expect_totals '1,001 steps, 1,000 skipped, 1 not needed'
+build 0 -t all
+expect_totals '1,001 steps, 1,001 skipped'
 
 {
   echo '{"steps": [{"name": "c0", "command": "true", "inputs": ["c100000"], "outputs": ["c0"]}'
@@ -40,12 +35,17 @@ expect_totals 0 '1,001 steps, 1,001 skipped' -t all
   done
   echo ']}'
 } > cycle.json
-expect_totals 1 '100,001 steps, 100,001 blocked' cycle.json
-expect_totals 1 '100,001 steps, 100,001 blocked' cycle.json -t c7
+build 1 cycle.json
+expect_totals '100,001 steps, 100,001 blocked'
+build 1 cycle.json -t c7
+expect_totals '100,001 steps, 100,001 blocked'
 
 echo '{"steps": [{"name": "check", "command": "true", "inputs": ["huge"]}]}' > huge.json
 truncate -s 300M huge
-expect_totals 0 '1 step, 1 ran' huge.json
-expect_totals 0 '1 step, 1 skipped' huge.json
+build 0 huge.json
+expect_totals '1 step, 1 ran'
+build 0 huge.json
+expect_totals '1 step, 1 skipped'
 printf x | dd of=huge bs=1M seek=299 conv=notrunc 2> /dev/null
-expect_totals 0 '1 step, 1 ran' huge.json
+build 0 huge.json
+expect_totals '1 step, 1 ran'

@@ -1,6 +1,7 @@
 #!/bin/bash
 # Runs the built program, $PROGRAM, with more jobs than its limit on open files allows.
-set -eu
+. "$(dirname "$0")/common.sh"
+time_limit=600
 
 # Prints a build file with $1 steps, each of which has the fields $2 with & for its number.
 steps() {
@@ -10,11 +11,9 @@ steps() {
 }
 
 many_sleepers() {
-  mkdir "sleepers$1"
-  cd "sleepers$1"
-  steps 700 '"command": "sleep 1"' > build.json
-  (ulimit -n 256; exec "$PROGRAM" -j "$1" > account 2> log) || { tail -n 2 account log; exit 1; }
-  [ "$(tail -1 account)" = '700 steps, 700 ran' ]
+  project "sleepers$1" < <(steps 700 '"command": "sleep 1"')
+  (ulimit -n 256; build 0 -j "$1")
+  expect_totals '700 steps, 700 ran'
 }
 
 many_sleepers 64 &
@@ -55,33 +54,27 @@ for inherited in 0 100; do
     limit=$((inherited + spare))
     serial=$(account_of 1 $limit $inherited)
     [[ $serial == *'17 steps, 16 ran, 1 failed'* ]] || { [ "$spare" -lt 32 ] && continue; } ||
-      { echo "-j 1 failed under $limit: $serial"; exit 1; }
+      fail "-j 1 failed under $limit: $serial"
     for jobs in 3 1000 '1000 --timeout 600'; do
       parallel=$(account_of $jobs $limit $inherited)
       [ "$parallel" = "$serial" ] ||
-        { echo "-j $jobs differs under $limit, with $inherited open: $(tail -n 2 <<< "$parallel")"; exit 1; }
+        fail "-j $jobs differs under $limit, with $inherited open: $(tail -n 2 <<< "$parallel")"
     done
   done
 done
 
 # Fewer at a time is still many. Each of these steps waits until all have begun.
-cd ..
-mkdir together
-cd together
-steps 50 '"command": "touch begun.&; for _ in $(seq 300); do set -- begun.*; [ $# -lt 50 ] \|\| exit 0; sleep 0.1; done; exit 1"' > build.json
-(ulimit -n 256; exec "$PROGRAM" -j 50 > account 2> log) || { tail -n 2 account; exit 1; }
+project together < <(steps 50 '"command": "touch begun.&; for _ in $(seq 300); do set -- begun.*; [ $# -lt 50 ] \|\| exit 0; sleep 0.1; done; exit 1"')
+(ulimit -n 256; build 0 -j 50)
 
 # The limit falls to less than the builder already has open, once all the first commands have begun.
 if command -v prlimit > /dev/null; then
-  cd ..
-  mkdir lowered
-  cd lowered
-  steps 60 '"outputs": ["out/&"], "command": "for _ in $(seq 600); do [ -f go ] \&\& break; touch begun.&; sleep 0.05; done; echo > out/&"' > build.json
+  project lowered < <(steps 60 '"outputs": ["out/&"], "command": "for _ in $(seq 600); do [ -f go ] \&\& break; touch begun.&; sleep 0.05; done; echo > out/&"')
   "$PROGRAM" -j 30 > account 2> log &
   builder=$!
-  for _ in $(seq 600); do [ -f begun.30 ] && break; sleep 0.05; done
+  await test -f begun.30
   sleep 0.5
   prlimit --pid $builder --nofile=40:
   touch go
-  wait $builder || { tail -n 2 account log; exit 1; }
+  wait $builder || fail "$(tail -n 2 account log)"
 fi

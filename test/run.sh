@@ -1,36 +1,6 @@
 #!/bin/sh
 # Tries the built program, $PROGRAM, with real commands, files and signals.
-set -eu
-
-# Builds, saves what's printed in the files out and err, and checks the exit code.
-build() {
-  expected_code=$1
-  shift
-  code=0
-  "$PROGRAM" "$@" > out 2> err || code=$?
-  [ "$code" = "$expected_code" ] || { echo "$PWD: exit code $code: $(cat out err)"; exit 1; }
-}
-
-expect_text() {
-  grep -qF -- "$2" "$1" || { echo "$PWD: expected '$2' in $1, but got: $(cat "$1")"; exit 1; }
-}
-
-await_file() {
-  tries=0
-  until [ -s "$1" ]; do
-    tries=$((tries + 1))
-    [ "$tries" -lt 600 ] || { echo "$PWD: $1 never came"; exit 1; }
-    sleep 0.05
-  done
-}
-
-# Moves to a new folder, whose build file is standard input.
-top=$PWD
-project() {
-  mkdir "$top/$1"
-  cd "$top/$1"
-  cat > build.json
-}
+. "$(dirname "$0")/common.sh"
 
 # A file that's yet to be made is reported after a cd, and through a link to its folder.
 project hidden <<'END'
@@ -43,11 +13,11 @@ END
 ln -s made include
 printf 'one\nnote\n' > source
 build 0 -j 1
-expect_text out 'again because it read include/h before gen had made it'
-expect_text err 'use | cat:'
+expect_text account 'again because it read include/h before gen had made it'
+expect_text log 'use | cat:'
 printf 'one\nedit\n' > source
 build 0
-expect_text out 'skipped use: include/h was made again, but came out unchanged'
+expect_text account 'skipped use: include/h was made again, but came out unchanged'
 cp -p source times
 printf 'two\nedit\n' > source
 touch -r times source
@@ -55,7 +25,7 @@ build 0
 expect_text result two
 touch source made/h result
 build 0
-expect_text out '2 steps, 2 skipped'
+expect_text account '2 steps, 2 skipped'
 build 2 -j 0
 
 # These commands touch their inputs' metadata, or make links, and that isn't a change.
@@ -69,7 +39,7 @@ END
 for word in one two; do
   echo $word > source
   build 0
-  [ "$(grep -c running err)" = 3 ]
+  [ "$(grep -c running log)" = 3 ]
   [ "$(cat result)" = $word ]
 done
 
@@ -86,11 +56,11 @@ mkdir keep
 touch keep/file
 mkfifo pipe
 build 1
-expect_text out 'failed  background: it left processes running'
-expect_text out 'failed  quiet: it left processes running'
-expect_text out 'failed  killed: killed by signal 9'
-expect_text out "failed  folder: it couldn't be run"
-expect_text out "blocked pipe: input pipe can't be read"
+expect_text account 'failed  background: it left processes running'
+expect_text account 'failed  quiet: it left processes running'
+expect_text account 'failed  killed: killed by signal 9'
+expect_text account "failed  folder: it couldn't be run"
+expect_text account "blocked pipe: input pipe can't be read"
 [ -f keep/file ]
 
 # A program is killed after it has written the bytes of the last success, and its shell lives on.
@@ -104,7 +74,7 @@ mv a die
 build 1
 rm die
 build 0
-expect_text out 'a: its last run was interrupted'
+expect_text account 'a: its last run was interrupted'
 
 # A killed step is taken out. Its output stays distrusted in a copy, and until it's touched or edited.
 project abandoned <<'END'
@@ -119,7 +89,7 @@ cp -RPp "$top/abandoned" "$top/abandoned_copy"
 for folder in abandoned abandoned_copy; do
   cd "$top/$folder"
   build 1
-  expect_text out 'blocked b: it needs g from a, which was interrupted and no longer makes it'
+  expect_text account 'blocked b: it needs g from a, which was interrupted and no longer makes it'
 done
 echo mine > g
 touch -r ../abandoned/g g
@@ -139,10 +109,10 @@ END
 build 0
 mv a die
 build 1
-expect_text out 'failed  a: exit code 1'
+expect_text account 'failed  a: exit code 1'
 rm die
 build 0
-expect_text out 'a: its last run was interrupted'
+expect_text account 'a: its last run was interrupted'
 
 # Each command holds the lock, so that a killed build's commands keep the next build out.
 project lock <<'END'
@@ -160,15 +130,15 @@ for signal in TERM KILL; do
 END
   "$PROGRAM" > first 2>&1 &
   builder=$!
-  await_file pid
+  await test -s pid
   build 2
-  expect_text err 'another build is running'
+  expect_text log 'another build is running'
   kill -s $signal $builder
   wait $builder 2> /dev/null && exit 1
   [ $signal = KILL ] || expect_text first 'stopped slow'
-  [ $signal = KILL ] || [ -f tidied ] || { echo "the command had no time to clean up"; exit 1; }
+  [ $signal = KILL ] || [ -f tidied ] || fail "the command had no time to clean up"
   build 0
-  expect_text out 'slow: its last run was interrupted'
+  expect_text account 'slow: its last run was interrupted'
   printf 'half\nrest\n' | cmp - a
-  if kill -0 "$(cat pid)" 2> /dev/null; then echo "a process outlived its build"; exit 1; fi
+  expect_gone "$(cat pid)"
 done

@@ -1,15 +1,6 @@
 #!/bin/sh
 # Suspends the built program, $PROGRAM, so that a stop signal and a command's end reach it together.
-set -eu
-
-await() {
-  tries=0
-  until "$@"; do
-    tries=$((tries + 1))
-    [ "$tries" -lt 3000 ] || { echo "gave up waiting until: $*"; exit 1; }
-    sleep 0.01
-  done
-}
+. "$(dirname "$0")/common.sh"
 
 is_suspended() { grep -q '^State:.T' "/proc/$1/status"; }
 has_ended() { ! grep -qs '^State:.[^Z]' "/proc/$1/status"; }
@@ -31,11 +22,11 @@ for _ in $(seq 20); do
   kill -s TERM $builder "$command"
   await has_ended "$watcher"
   kill -s CONT $builder
-  wait $builder 2> /dev/null && { echo "the stopped build succeeded: $(cat first)"; exit 1; }
-  grep -q '^stopped a' first || { echo "expected a to be stopped: $(cat first log)"; exit 1; }
+  wait $builder 2> /dev/null && fail "the stopped build succeeded: $(cat first)"
+  grep -q '^stopped a' first || fail "expected a to be stopped: $(cat first log)"
 
   touch go
-  "$PROGRAM" > second 2> log
-  grep -qx 'ran     a: its last run was interrupted' second || { cat second; exit 1; }
+  build 0
+  grep -qx 'ran     a: its last run was interrupted' account || fail "$(cat account)"
   [ "$(cat g)" = whole ]
 done

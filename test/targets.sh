@@ -1,15 +1,6 @@
 #!/bin/sh
 # Asks the built program, $PROGRAM, for targets beside files that would take minutes to hash.
-set -eu
-
-expect_totals() {
-  expected=$1
-  shift
-  code=0
-  timeout 30 "$PROGRAM" "$@" > account 2> log || code=$?
-  [ "$code: $(tail -1 account)" = "$expected" ] ||
-    { echo "expected '$expected', but got $code: $(cat account log)"; exit 1; }
-}
+. "$(dirname "$0")/common.sh"
 
 cat > build.json <<'END'
 {"steps": [
@@ -19,12 +10,15 @@ cat > build.json <<'END'
 ]}
 END
 echo > source
-expect_totals '1: 3 steps, 2 ran, 1 failed'
+build 1
+expect_totals '3 steps, 2 ran, 1 failed'
 
 # This notes the leftover, which a later build would compare with the note.
 echo '{"steps": []}' > empty.json
-expect_totals '0: 0 steps' empty.json
+build 0 empty.json
+expect_totals '0 steps'
 
 truncate -s 200G source made left
-expect_totals '0: 3 steps, 1 skipped, 2 not needed' -t small
+build 0 -t small
+expect_totals '3 steps, 1 skipped, 2 not needed'
 rm source made left
