@@ -1,3 +1,6 @@
+import server/scenarios { read_file, write_file }
+import ./project { build, step, with_project }
+
 test "rules may be continued, repeated or empty" {
   expect prerequisites("") == []
   expect prerequisites("a.o a.d : a.c \\\n a.h \\\r\n b.h\n\na.h:\nb.o: é.c # note\n").join("|")
@@ -126,4 +129,56 @@ test "the file that a tool meant is watched, whatever is in its name" (
 
 test "only a name with a backslash before a colon has two readings" {
   expect prerequisites(`a\:o: a.c my\ a\:b.h c:d.h`).join("|") == `a.c|my a:b.h|c:d.h|my a\:b.h`
+}
+
+test "a depfile reports inputs too, and one that isn't understood fails its step" with scenarios {
+  with_project(
+    [step("a", "depfile a.o: source", "", ""), step("b", "depfile source", "", "")],
+    () => {
+      write_file("source", "one")
+      expect build(exit_code: 1)[1].starts_with("failed b: its report can't be read: the depfile")
+      write_file("source", "two")
+      expect build(exit_code: 1)[0] == "ran a: input source changed"
+    },
+  )
+}
+
+test "a depfile needs no space after its colon" with scenarios {
+  with_project([step("c", "depfile a.o:a.c x:y.h; write a.o", "", "a.o")], () => {
+    for file in ["a.c", "x:y.h"] { write_file(file, "one") }
+    expect build() == ["ran c: it had no earlier success"]
+    file = each("a.c", "x:y.h")
+    write_file(file, "two")
+    expect build() == ["ran c: input {file} changed"]
+  })
+}
+
+test "an edit is seen in a header whose name has a backslash before a colon" with scenarios {
+  with_project([step("c", `depfile a.o: a\:b.h; read a\:b.h; write out/a`, "", "out/a")], () => {
+    write_file(`a\:b.h`, "one")
+    _ = build()
+    write_file(`a\:b.h`, "two")
+    expect build() == [`ran c: input a\:b.h changed`]
+    expect read_file("out/a") == "two"
+  })
+}
+
+test "a # only begins a depfile's comment where it begins a word" with scenarios {
+  steps = ["a", "b", "c"].map(name => {
+    step(name, "read {name}.d; write $DEPFILE; write {name}.o", "", "{name}.o")
+  })
+
+  with_project(steps, () => {
+    write_file("a.d", "a.o: src/C#.txt src/main.rs\n")
+    write_file("b.d", "b.o: src/F#.txt\n\nsrc/F#.txt:\n\n# env-dep:MODE=fast\n")
+    write_file("c.d", "#c.o: src/F#.txt\nc.o: src/C\\#.txt #old src/main.rs\n")
+    for file in ["src/C#.txt", "src/F#.txt", "src/main.rs"] { write_file(file, "one") }
+    expect build("-j 1") == steps.map(each => "ran {each.name}: it had no earlier success")
+    for file in ["src/F#.txt", "src/main.rs"] { write_file(file, "two") }
+    expect build("-j 1") == [
+      "ran a: input src/main.rs changed",
+      "ran b: input src/F#.txt changed",
+      "skipped c: nothing changed",
+    ]
+  })
 }

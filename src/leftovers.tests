@@ -69,7 +69,8 @@ data Build { maker: Maker, spelling: Spelling, fate: Fate, reader: Reader, is_re
 type Event = build(Build) | write | touch | remove | chmod
 type Events = List<Event> where it.size <= 16
 
-// The rule, in the ticket's words. Everyone writes the same bytes, so they give nothing away.
+// A leftover blocks its readers until it's made again, or is missing in a build where no step makes
+// it, or is handled after such a build. Everyone writes the same bytes, so they give nothing away.
 data Model {
   interrupted: Text? = none,  // the step whose run left the file, while it's distrusted
   is_noted: Bool = false,

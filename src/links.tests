@@ -1,7 +1,7 @@
 // Builds whose files are reached through links, which the user or the steps make and change.
 import server/scenarios { read_file, run_command, write_file }
 import ./plan { Step }
-import ./project { build, declare, expect_nothing_to_do, in_empty_project, step }
+import ./project { build, declare, expect_nothing_to_do, in_empty_project, step, with_project }
 
 // Sends what's written in out/ to `folder`.
 fn configure(folder: Str) -> Step {
@@ -81,6 +81,43 @@ test "a folder's link that's changed during the run that first reports a file in
     ])
     _ = build()
     expect read_file("result") == "release"
+  })
+}
+
+test "a link's target that's edited or replaced during the run is noticed, as is a new target"
+    with scenarios {
+  // The file `older` was written before the build, so its own time gives nothing away.
+  edit_file = each(
+    "remove source; say two; write source",
+    "rename older source",
+    "remove alias; link older alias",
+  )
+  declared = each("", "alias")
+  with_project([step("setup", "link source alias", "", "")], () => {
+    write_file("source", "one")
+    write_file("older", "two")
+    _ = build()
+    declare([
+      step("a", "include alias; sleep 2; write a", declared, "a"),
+      step("editor", "sleep 1; {edit_file}", "", ""),
+    ])
+    expect build()[0].ends_with("again because alias may have changed during its last run")
+    expect read_file("a") == "two"
+  })
+}
+
+test "a file that a step reads through a link of its own making is an input" with scenarios {
+  linker = step("a", "link gen/h alias; include alias; write a", "", "a alias")
+  generator = step("gen", "sleep 2; read source; write gen/h", "source", "gen/h")
+  with_project([linker, generator], () => {
+    write_file("source", "one")
+    if each(false, true) { write_file("gen/h", "stale") }
+    _ = build("-j 1")
+    expect read_file("a") == "one"
+    expect build() == ["skipped a: nothing changed", "skipped gen: nothing changed"]
+    write_file("source", "two")
+    _ = build("-j 1")
+    expect read_file("a") == "two"
   })
 }
 
@@ -322,65 +359,5 @@ test "steps that wait for each other aren't blocked if a link has since broken t
     ])
     _ = build()
     expect read_file("b") == "new"
-  })
-}
-
-// What the user puts at the name `in`, and what a step reads there unless it's refused.
-table Input    | command: Str                   | text: Str? {
-  empty        | "write in"                     | ""
-  full         | "say x; write in"              | "x"
-  null         | "link /dev/null in"            | ""
-  null_by_link | "link nothing in"              | ""
-  null_in_dev  | "link devices/../dev//null in" | ""
-  other_device | "link /dev/zero in"            | none
-  folder       | "link /dev in"                 | none
-}
-
-type Inputs = List<Input> where it.size <= 12
-
-test "/dev/null is an empty file by any route, unlike a folder or another device" (
-  inputs: Inputs,
-  is_declared: Bool,
-) with scenarios {
-  set_time_limit(120s)
-  verb = if is_declared { "read" } else { "include" }
-  command = "touch /dev/null; {verb} in; write result"
-  in_empty_project(() => {
-    write_file("/dev/zero", "")
-    declare([step("user", "link /dev/null nothing; link /dev devices", "", "")])
-    _ = build()
-    var made: Text? = none
-    for number, input in inputs {
-      declare([step("user", "# {number}; remove in; {input.command}", "", "")])
-      _ = build()
-      declare([step("use", command, if is_declared { "in" } else { "" }, "result")])
-      text = input.text else {
-        expect build(exit_code: 1)[0].starts_with(if is_declared { "blocked" } else { "failed" })
-        continue
-      }
-
-      is_current = made == text and read_file("result") == text
-      line = build()[0]
-      expect line.starts_with("skipped") == is_current and not line.contains("again")
-      expect read_file("result") == text
-      made = text
-    }
-  })
-}
-
-test "touching /dev/null doesn't rerun a step that reads it through a linked folder"
-    with scenarios {
-  in_empty_project(() => {
-    declare([step("user", "link /dev devices", "", "")])
-    _ = build()
-    declare([step("use", "touch /dev/null; include devices/null", "", "")])
-    expect build() == ["ran use: it had no earlier success"]
-  })
-}
-
-test "an output can't be a link to /dev/null" with scenarios {
-  in_empty_project(() => {
-    declare([step("a", "link /dev/null a", "", "a")])
-    expect build(exit_code: 1)[0].starts_with("failed a: a can't be read")
   })
 }

@@ -253,7 +253,8 @@ fn Model.disturb(edit self, process: HostProcess, upset: Upset) {
   }
 }
 
-// The steps that the latest build needed, in the ticket's words, going by what the commands did.
+// The steps that the latest build needed, going by what the commands did: those that were asked
+// for, and the makers of a needed step's inputs.
 fn needed_steps(steps: [Step], asked: [Step]) -> List<Step> {
   var needed = copy asked
   for _ in steps {
