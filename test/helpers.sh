@@ -32,6 +32,31 @@ build 0 -t use
 expect_totals '4 steps, 2 skipped, 2 not needed'
 expect_text g whole
 
+# These helpers would go on writing to their steps' outputs.
+project writers <<'END'
+{"steps": [
+  {"name": "background", "command": "echo half > a; (sleep 20; echo rest >> a) &", "outputs": ["a"]},
+  {"name": "quiet", "command": "echo half > q; (sleep 20; echo rest) >> q 2>&1 &", "outputs": ["q"]}
+]}
+END
+build 1
+expect_text account 'failed  background: it left processes running'
+expect_text account 'failed  quiet: it left processes running'
+
+# A command leaves the bytes of its last success, and fails while one of its processes is at work.
+project deserter <<'END'
+{"steps": [
+  {"name": "a", "command": "echo a > a; [ ! -f die ] || { sleep 20 & exit 1; }", "outputs": ["a"]}
+]}
+END
+build 0
+mv a die
+build 1
+expect_text account 'failed  a: exit code 1'
+rm die
+build 0
+expect_text account 'a: its last run was interrupted'
+
 # Each way of leaving a helper, with each exit code. A quick one writes the output and the report.
 project kinds < /dev/null
 echo 1 > source
