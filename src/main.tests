@@ -4,7 +4,7 @@ import server/scenarios {
   CommandResult, power_loss, read_file, remove_file, run_command, start_command, wait, write_file,
 }
 import ./plan { Step }
-import ./project { build, declare, step, with_project }
+import ./project { account_of, build, declare, step, with_project }
 
 fn chain() -> List<Step> {
   [
@@ -59,6 +59,48 @@ test "an output that's lost or edited is made again" with scenarios {
   })
 }
 
+test "the account names each kind of change" with scenarios {
+  cut = step("cut", "measure v.txt; write h", "v.txt", "h")
+  use = step("use", "read h; write u", "h", "u")
+  out = step("out", "say made; write o", "", "o")
+  opt = step("opt", "report local.cfg", "", "")
+  first = [
+    cut,
+    use,
+    step("cmd", "say 1; write c", "", "c"),
+    step("add", "#", "p", ""),
+    step("drop", "#", "p q", ""),
+    out,
+    opt,
+  ]
+
+  with_project(first, () => {
+    for file in ["v.txt", "p", "q"] { write_file(file, "1") }
+    expect account_of()
+      == first.map(each => "ran     {each.name}: it had no earlier success") + ["7 steps, 7 ran"]
+    declare([
+      cut,
+      use,
+      step("cmd", "say 2; write c", "", "c"),
+      step("add", "#", "p q", ""),
+      step("drop", "#", "p", ""),
+      out,
+      opt,
+    ])
+    for file in ["v.txt", "o", "local.cfg"] { write_file(file, "2") }
+    expect account_of() == [
+      "ran     cut: input v.txt changed",
+      "skipped use: h was made again, but came out unchanged",
+      "ran     cmd: its command changed",
+      "ran     add: input q was added",
+      "ran     drop: input q was dropped",
+      "ran     out: output o wasn't what it last made",
+      "ran     opt: input local.cfg changed",
+      "7 steps, 6 ran, 1 skipped",
+    ]
+  })
+}
+
 test "a failure or a cycle blocks only the steps that need it" with scenarios {
   steps = [
     step("a", "write a; fail", "", "a"),
@@ -82,6 +124,7 @@ test "a failure or a cycle blocks only the steps that need it" with scenarios {
       "failed g: it didn't make g (it had to run because it had no earlier success)",
       "ran h: it had no earlier success",
     ]
+    expect account_of(exit_code: 1).last() == "8 steps, 1 skipped, 2 failed, 5 blocked"
   })
 }
 

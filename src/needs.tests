@@ -99,6 +99,34 @@ test "each link's maker is needed, but not the maker of where a stale link led" 
   })
 }
 
+test "an output that links to another step's brings in that step, and then follows its changes"
+    with scenarios {
+  steps = [
+    step("use", "read lib; write o; report o", "lib", "o"),
+    step("alias", "link lib.1 lib", "", "lib"),
+    step("library", "read src; write lib.1", "src", "lib.1"),
+    step("other", "fail", "", ""),
+  ]
+
+  with_project(steps, () => {
+    write_file("src", "1")
+    expect account_of("-t use") == [
+      "ran     use: it had no earlier success",
+      "ran     alias: it had no earlier success; then again because it read lib.1 before library had made it",
+      "ran     library: it had no earlier success",
+      "4 steps, 3 ran, 1 not needed",
+    ]
+    write_file("src", "2")
+    expect account_of("-t o") == [
+      "ran     use: input lib changed",
+      "ran     alias: input lib.1 changed",
+      "ran     library: input src changed",
+      "4 steps, 3 ran, 1 not needed",
+    ]
+    expect read_file("o") == "2"
+  })
+}
+
 test "a target that's a skipped link isn't left leading to a stale or half-written file"
     with scenarios {
   alias = step("alias", "link lib.1 lib", "", "lib")

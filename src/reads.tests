@@ -1,7 +1,7 @@
 // Builds whose steps report what they read, or whose inputs change while they run.
 import server/scenarios { read_file, remove_file, start_command, wait, write_file }
 import ./plan { Step }
-import ./project { build, declare, step, with_project }
+import ./project { account_of, build, declare, step, with_project }
 
 test "a step whose input is edited while it runs, even back again, runs again" with scenarios {
   with_project([step("a", "sleep 2; read source; sleep 2; write a", "source", "a")], () => {
@@ -18,7 +18,12 @@ test "a step whose input is edited while it runs, even back again, runs again" w
 test "a step that changes its own input fails in the end" with scenarios {
   with_project([step("a", "say !; write source", "source", "")], () => {
     write_file("source", "one")
-    expect build(exit_code: 1)[0].starts_with("failed a: its files kept changing")
+    doubt = "source may have changed during its last run"
+    causes = "it had no earlier success" + "; then again because {doubt}".repeat(3)
+    expect account_of(exit_code: 1) == [
+      "failed  a: its files kept changing: {doubt} (it had to run because {causes})",
+      "1 step, 1 failed",
+    ]
     expect read_file("source") == "one!!!!"
   })
 }
