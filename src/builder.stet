@@ -21,7 +21,7 @@ import ./signals { Listener }
 import ./targets { Request }
 import ./viewer { Look, Viewer }
 
-part facts, leftovers, needs, runs
+part endings, facts, leftovers, needs, reads, runs, starts
 
 pub const state_folder = ".rebuild"
 
@@ -77,7 +77,7 @@ pub fn Builder.new(
 
 // Settles every needed step. If it fails instead, no command is left running.
 pub fn Builder.build(edit self) {
-  // So the claims in runs.stet and leftovers.stet cover every start and every entry.
+  // So the claims in starts.stet, endings.stet and leftovers.stet cover every start and entry.
   claim never uses Commands.start except [Builder.start_commands]
   claim never uses Journal.add except [
     Builder.start_commands,
