@@ -75,6 +75,9 @@ pub fn Builder.new(
   }
 }
 
+// Whether the step `id` makes what's at this place.
+fn Builder.is_own_output(self, id: Int, place: Text) -> Bool { @makers.get(place) == id }
+
 // Settles every needed step. If it fails instead, no command is left running.
 pub fn Builder.build(edit self) {
   // So the claims in starts.stet, endings.stet and leftovers.stet cover every start and entry.

@@ -51,7 +51,7 @@ fn Builder.record(edit self, endings: [Ending]) {
   claim before Journal.add(_, entries) {
     every entry in entries {
       if entry is :succeeded(name, trace) {
-        any Builder.attempt_of(_, ending) returned attempt {
+        any Builder.examine_run(_, ending) returned attempt {
           (old self).name_of(ending) == name
             and attempt.failure is none
             and identical(attempt.trace, trace)
@@ -83,7 +83,7 @@ fn Builder.record(edit self, endings: [Ending]) {
       }
     }
 
-    attempt = @attempt_of(ending)
+    attempt = @examine_run(ending)
     name = @steps[ending.step].name
 
     // An interrupted run gets no entry, and so stays unfinished.

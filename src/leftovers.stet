@@ -4,7 +4,7 @@ part of builder
 
 // The interrupted step that left what's at this place, unless the step `id` now makes it.
 fn Builder.left_at(self, id: Int, place: Text) -> Text? {
-  if @makers.get(place) == id { return none }
+  if @is_own_output(id, place) { return none }
   @journal.leftovers.get(places.shorten(@viewer.root, place))?.step
 }
 
@@ -49,7 +49,7 @@ fn Builder.review_leftovers(edit self) {
 
   var entries = List<Entry>()
   for file, leftover in copy @journal.leftovers {
-    place = places.of_output(@viewer.root, file).last() else panic("a route has an end")
+    place = places.end_of_output(@viewer.root, file)
     var kept = leftover
     if leftover.noted is some(noted) {
       if @standing(place) is some(now)

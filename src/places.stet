@@ -59,6 +59,11 @@ pub fn of_output(root: Str, name: Str) -> List<Text> {
   route(root, folder_of(name)).map(folder => join(folder, name.cut_last('/').1 else name))
 }
 
+// The place where an output is.
+pub fn end_of_output(root: Str, name: Str) -> Text {
+  of_output(root, name).last() else panic("a route has an end")
+}
+
 // Where a folder's name ends. Returns none if no folder could have that name, or its links loop.
 pub fn of_folder(root: Str, name: Str) -> Text? {
   if name.is_empty() or name.has(0) { return none }

@@ -1,4 +1,6 @@
-// Works out what a run read and made, once its command has ended.
+// Works out what a run read and made, once its command has ended. `examine_run` does the whole job.
+// The `inputs_` functions find which undeclared files count as read, and `content_read` finds what
+// the command saw in each.
 part of builder
 
 // The file has this content now, and no other step has been making it since the run of `id` began.
@@ -29,7 +31,7 @@ spec fn Builder.is_unreadable(self, file: Str) -> Bool {
   @viewer.looks.get(file) is some(look) and look.content is :unreadable(_)
 }
 
-fn Builder.attempt_of(edit self, ending: Ending) -> Attempt {
+fn Builder.examine_run(edit self, ending: Ending) -> Attempt {
   claim identical(self, Builder { ..old self, viewer: @viewer })
 
   // The trace has the command and every declared file, and no content that may not have been read.
@@ -47,7 +49,7 @@ fn Builder.attempt_of(edit self, ending: Ending) -> Attempt {
   // that can't be read may be left out, and then the run fails.
   claim if succeeds {
     any Report.collect(_) returned reported {
-      any Builder.files_to_watch(_, id, names) returned watched {
+      any Builder.inputs_from_report(_, id, names) returned watched {
         id == ending.step
           and names == reported.names
           and (every file in watched {
@@ -79,8 +81,8 @@ fn Builder.attempt_of(edit self, ending: Ending) -> Attempt {
     failure = failure else :unreadable("its report", why)
   }
 
-  trace.read_back = @read_back(id, reported.names, trace.outputs)
-  watched = @files_to_watch(id, reported.names) + @linked_outputs(id)
+  trace.read_back = @inputs_if_dropped(id, reported.names, trace.outputs)
+  watched = @inputs_from_report(id, reported.names) + @inputs_from_output_links(id)
   for at, file in watched {
     invariant every name, content in trace.inputs {
       content is :unsteady or @held_still(id, name, content)
@@ -110,43 +112,45 @@ fn Builder.attempt_of(edit self, ending: Ending) -> Attempt {
   Attempt { trace, failure }
 }
 
-fn Builder.files_to_watch(edit self, id: Size, reported: [Text]) -> List<Text> {
+// The files to watch for all the names that the step `id` reported.
+fn Builder.inputs_from_report(edit self, id: Size, reported: [Text]) -> List<Text> {
   claim identical(self, Builder { ..old self, viewer: @viewer }) and @viewer.remembers(old @viewer)
   claim every name in reported { @is_watched(id, name, result) }
 
   var files = List<Text>()
-  for name in reported { files.append(@stand_ins(id, name)) }
+  for name in reported { files.append(@inputs_from_name(id, name)) }
 
   files
 }
 
-// The names to watch for one that the step `id` reported.
-fn Builder.stand_ins(edit self, id: Size, name: Text) -> List<Text> {
+// The files to watch for one of those names. Usually that's just the name itself.
+fn Builder.inputs_from_name(edit self, id: Size, name: Text) -> List<Text> {
   claim identical(self, Builder { ..old self, viewer: @viewer }) and @viewer.remembers(old @viewer)
   claim @is_watched(id, name, result)
 
   // A step may read back its own output, and that's no input. But a link that leads to the output
   // is one, and so is all that the output leads to.
   route = @viewer.route(name)
-  others = route.filter(place => @makers.get(place) != id)
+  others = route.filter(place => not @is_own_output(id, place))
   if others.size < route.size {
     return others.map(place => places.shorten(@viewer.root, place))
   }
 
-  @with_twin(name, route)
+  @with_relative_name(name, route)
 }
 
 // An absolute name may have come from $PWD, and then a copy of the project reads its own file
 // instead. Nothing shows whether it did, so the file is watched under both names.
-fn Builder.with_twin(self, name: Text, route: [Text]) -> List<Text> {
+fn Builder.with_relative_name(self, name: Text, route: [Text]) -> List<Text> {
   if not name.starts_with("/") { return [name] }
 
-  twins = ([name] + route).filter_map(place => places.relative(@viewer.root, place))
-  [name] + twins.first_items(1)
+  relative = ([name] + route).filter_map(place => places.relative(@viewer.root, place))
+  [name] + relative.first_items(1)
 }
 
-// For each output that the step `id` reported, the names to watch if it stops being one.
-fn Builder.read_back(
+// For each of its own outputs that the step `id` reported, the files to watch if it's dropped from
+// the step's outputs.
+fn Builder.inputs_if_dropped(
   edit self,
   id: Size,
   reported: [Text],
@@ -157,8 +161,8 @@ fn Builder.read_back(
   var names_at = Map<Text, List<Text>>()
   for name in reported {
     route = @viewer.route(name)
-    for place in route.filter(place => @makers.get(place) == id) {
-      names_at.get_or_insert(place, []).append(@with_twin(name, route))
+    for place in route.filter(place => @is_own_output(id, place)) {
+      names_at.get_or_insert(place, []).append(@with_relative_name(name, route))
     }
   }
 
@@ -166,7 +170,7 @@ fn Builder.read_back(
   if names_at.is_empty() { return found }
 
   for output, content in outputs {
-    place = places.of_output(@viewer.root, output).last() else panic("a route has an end")
+    place = places.end_of_output(@viewer.root, output)
     names = names_at.get(place) else continue
     found[output] = Map.of(names, name => (name, content))
   }
@@ -176,7 +180,7 @@ fn Builder.read_back(
 
 // The other steps' outputs and leftovers that this one's outputs are links to. They count as read,
 // since a link is judged by what it leads to.
-fn Builder.linked_outputs(edit self, id: Size) -> List<Text> {
+fn Builder.inputs_from_output_links(edit self, id: Size) -> List<Text> {
   claim identical(self, Builder { ..old self, viewer: @viewer }) and @viewer.remembers(old @viewer)
 
   var files = List<Text>()
@@ -201,8 +205,8 @@ fn Builder.content_read(edit self, id: Size, file: Str) -> Content {
 
   after = @viewer.look(file)
   route = @viewer.route(file)
-  own_output = route.find_where(place => @makers.get(place) == id)
-  held_still = if @runs[id].before.get(file) is some(before) and own_output is none {
+  own_output = route.find_where(place => @is_own_output(id, place))
+  seems_untouched = if @runs[id].before.get(file) is some(before) and own_output is none {
     before == after
   } else {
     // What comes after the step's own output is watched under its own name.
@@ -210,7 +214,7 @@ fn Builder.content_read(edit self, id: Size, file: Str) -> Content {
     not route[..own_output else route.size].any(place => places.may_have_changed(place, began))
   }
 
-  if held_still { after.content } else { :unsteady }
+  if seems_untouched { after.content } else { :unsteady }
 }
 
 fn output_failure(outputs: Contents) -> Failure? {
