@@ -75,6 +75,17 @@ pub fn Builder.new(
   }
 }
 
+// The steps that make the file or a link on the way to it, in the order that they're met. A file
+// can have several, so start from this list, and choose from it where you know why.
+fn Builder.makers_of(edit self, file: Str) -> List<Size> {
+  makers.on_route(@makers, @viewer.route(file))
+}
+
+// The same, without the step `id`.
+fn Builder.other_makers_of(edit self, id: Size, file: Str) -> List<Size> {
+  @makers_of(file).filter(maker => maker != id)
+}
+
 // Whether the step `id` makes what's at this place.
 fn Builder.is_own_output(self, id: Int, place: Text) -> Bool { @makers.get(place) == id }
 
@@ -189,8 +200,8 @@ fn Builder.take_turn(edit self, id: Size, facts: Facts) {
     :settle(:blocked(:missing(file))) => @settle(id, :blocked(@explain_absence(file)))
     :settle(outcome) => {
       if outcome is :up_to_date {
-        @stories[id].remade_input = @remade_input(facts)
-        @bring_in_linked(id)
+        @stories[id].remade_input = @remade_input(id, facts)
+        @include_linked_makers(id)
       }
 
       @settle(id, outcome)
@@ -205,11 +216,14 @@ fn Builder.explain_absence(edit self, file: Text) -> Obstacle {
     else => false
   }
 
-  maker = @maker_of(file) else return :missing(file)
+  // The input wasn't held up, so every maker on its route is current.
+  maker = @makers_of(file).last() else return :missing(file)
   :removed(Need { file, maker })
 }
 
-fn Builder.remade_input(edit self, facts: Facts) -> Text? {
+// Finds an input of the step `id` whose last maker ran in this build. One that leads through the
+// step's own output isn't counted.
+fn Builder.remade_input(edit self, id: Size, facts: Facts) -> Text? {
   claim if result is some(file) {
     facts.inputs.has(file)
       and (any maker, story in @stories {
@@ -218,7 +232,9 @@ fn Builder.remade_input(edit self, facts: Facts) -> Text? {
   }
 
   for file, _ in facts.inputs {
-    if @maker_of(file) is some(maker) and @stories[maker].outcome is some(:built) { return file }
+    found = @makers_of(file)
+    maker = found.last() else continue
+    if @stories[maker].outcome is some(:built) and not found.has(id) { return file }
   }
 
   none

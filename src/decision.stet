@@ -66,7 +66,7 @@ pub spec fn Facts.is_input(self, step: Step, file: Str) -> Bool {
 pub spec fn Facts.account_for(self, file: Str) -> Bool {
   @inputs.has(file)
     or @pending.any(need => need.file == file)
-    or @lost.any(need => need.file == file)
+    or @lost.any(loss => loss.file == file)
 }
 
 // The facts leave out none of the step's files, and have no others.
@@ -100,7 +100,7 @@ spec fn Facts.show_no_change(self, step: Step) -> Bool {
 
 // Each declared input is there to be read, and the step waits for nothing that may yet be made.
 spec fn Facts.allow_a_run(self, step: Step) -> Bool {
-  @lost.all(need => not need.is_declared)
+  @lost.all(loss => not loss.is_declared)
     and @pending.all(need => @is_deadlocked and not need.is_declared)
     and (every file in step.inputs { @inputs.get(file) is not some(:absent | :unreadable(_)) })
 }
@@ -123,7 +123,7 @@ spec fn Facts.show_cause(self, step: Step, cause: Cause) -> Bool {
 
 spec fn Facts.show_obstacle(self, step: Step, obstacle: Obstacle) -> Bool {
   match obstacle {
-    :lost(need) => @lost.has(need)
+    :lost(loss) => @lost.has(loss)
     :missing(file) => step.declares(file) and @inputs.get(file) is some(:absent)
     :unreadable(file, why) =>
       step.declares(file) and @inputs.get(file) is some(:unreadable(found)) and found == why
@@ -205,7 +205,7 @@ pub fn decide(step: Step, facts: Facts) -> Decision {
 
   // No command starts before its declared inputs are made.
   claim if result is :run(_) {
-    facts.pending.all(need => not need.is_declared) and facts.lost.all(need => not need.is_declared)
+    facts.pending.all(need => not need.is_declared) and facts.lost.all(loss => not loss.is_declared)
   }
 
   // A step is only held up by something that it needs.
@@ -220,8 +220,8 @@ pub fn decide(step: Step, facts: Facts) -> Decision {
       and attempt.trace.has_same_inputs(step, facts.inputs)
   }
 
-  if facts.lost.first_where(need => need.is_declared) is some(need) {
-    return :settle(:blocked(:lost(need)))
+  if facts.lost.first_where(loss => loss.is_declared) is some(loss) {
+    return :settle(:blocked(:lost(loss)))
   }
 
   if facts.pending.any(need => need.is_declared or not facts.is_deadlocked) { return :wait }
@@ -231,7 +231,7 @@ pub fn decide(step: Step, facts: Facts) -> Decision {
   // reported input that can't be had stops just a step that's sure to ask for it again.
   if facts.input_cause(step) is some(cause) { return :run(cause) }
   if not facts.pending.is_empty() { return :wait }
-  if facts.lost.first() is some(need) { return :settle(:blocked(:lost(need))) }
+  if facts.lost.first() is some(loss) { return :settle(:blocked(:lost(loss))) }
   facts.judge_outputs(step)
 }
 

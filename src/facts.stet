@@ -71,17 +71,17 @@ fn Builder.facts(edit self, id: Size) -> Facts {
     invariant every name, _ in files { _rest.has(name) or facts.account_for(name) }
     invariant every name, _ in facts.inputs { files.has(name) }
     invariant every need in facts.pending { files.get(need.file) == need.is_declared }
-    invariant every need in facts.lost { files.get(need.file) == need.is_declared }
+    invariant every loss in facts.lost { files.get(loss.file) == loss.is_declared }
     invariant every name, _ in facts.inputs { @may_look_at(id, name, step.declares(name)) }
     invariant every need in facts.pending { @is_pending(need) }
     invariant every loss in facts.lost { @is_lost(id, loss) }
     invariant every name, _ in facts.inputs { @may_trust(id, name) }
 
-    if @need_for(id, file, is_declared) is some(need) {
-      if @stories[need.maker].outcome is none {
-        facts.pending.push(need)
+    if @held_up_by(id, file, is_declared) is some(maker) {
+      if @stories[maker].outcome is none {
+        facts.pending.push(Need { file, maker, is_declared })
       } else {
-        facts.lost.push(Loss { file, maker: :step(need.maker), is_declared })
+        facts.lost.push(Loss { file, maker: :step(maker), is_declared })
       }
     } else if @left_on_route(id, file) is some(name) {
       facts.lost.push(Loss { file, maker: :gone(name), is_declared })
@@ -95,36 +95,17 @@ fn Builder.facts(edit self, id: Size) -> Facts {
   facts
 }
 
-// Returns none if the step `id` doesn't depend on another for this file any longer.
-fn Builder.need_for(edit self, id: Size, file: Text, is_declared: Bool) -> Need? {
+// The step that keeps this input from the step `id`, because it's yet to settle or didn't succeed.
+// If it makes a link, where that will lead is anyone's guess, so later makers don't count for now.
+fn Builder.held_up_by(edit self, id: Size, file: Text, is_declared: Bool) -> Size? {
   claim identical(self, Builder { ..old self, viewer: @viewer }) and @viewer.remembers(old @viewer)
-  claim if result is some(need) {
-    need.file == file
-      and need.is_declared == is_declared
-      and (@is_pending(need) or @has_lost(need.maker, file))
+  claim if result is some(maker) {
+    @is_pending(Need { file, maker, is_declared }) or @has_lost(maker, file)
   } else {
     @may_look_at(id, file, is_declared)
   }
 
   // A reported name may lead through the step's own output, and that's no cycle.
-  found = if is_declared { @makers_on_route(file) } else { @other_makers(id, file) }
-  maker = try found.first_where(maker => not @stories[maker].is_current())
-  Need { file, maker, is_declared }
-}
-
-fn Builder.other_makers(edit self, id: Size, file: Str) -> List<Size> {
-  @makers_on_route(file).filter(maker => maker != id)
-}
-
-fn Builder.makers_on_route(edit self, file: Str) -> List<Size> {
-  @viewer.route(file).filter_map(place => @makers.get(place))
-}
-
-// A name may lead through links that steps make. Where it leads after one that isn't current is
-// anyone's guess, so that link's maker is the answer for now.
-fn Builder.maker_of(edit self, file: Str) -> Size? {
-  claim identical(self, Builder { ..old self, viewer: @viewer }) and @viewer.remembers(old @viewer)
-
-  found = @makers_on_route(file)
-  found.first_where(maker => not @stories[maker].is_current()) else found.last()
+  found = if is_declared { @makers_of(file) } else { @other_makers_of(id, file) }
+  found.first_where(maker => not @stories[maker].is_current())
 }

@@ -37,6 +37,11 @@ pub fn by_place(root: Str, steps: [Step], reserved: [Text]) -> Map<Text, Size> {
   makers
 }
 
+// The steps that make the places on a route, in its order.
+pub fn on_route(makers: Map<Text, Size>, route: [Text]) -> List<Size> {
+  route.filter_map(place => makers.get(place))
+}
+
 // Adds where the step's outputs are now, since an earlier step may have linked their folders
 // elsewhere.
 pub fn follow_outputs(edit makers: Map<Text, Size>, root: Str, id: Size, step: Step) {

@@ -34,7 +34,7 @@ fn Builder.bring_in(edit self, steps: [Size]) {
       (old @schedule.needed).has(step) or steps.has(step) or @feeds_needed(step)
     }
 
-    found = @next_makers(id, @known_inputs(id))
+    found = @makers_to_bring_in(id, @known_inputs(id))
     prove every maker in found { @feeds_needed(maker) }
     unexplored += @schedule.need(found)
   }
@@ -47,24 +47,31 @@ fn Builder.known_inputs(self, id: Size) -> List<Text> {
 }
 
 fn Builder.bring_in_makers(edit self, id: Size, files: [Text]) {
-  @bring_in(@next_makers(id, files))
+  @bring_in(@makers_to_bring_in(id, files))
 }
 
 // A skipped step's output may be a link to a file that had no maker when the step last ran, and so
-// wasn't reported. The output is only right once that file has been made.
-fn Builder.bring_in_linked(edit self, id: Size) {
+// wasn't reported. The output is only right once that file has been made, so its maker matters to
+// the build as much as the step does.
+fn Builder.include_linked_makers(edit self, id: Size) {
+  // If every step is asked for, there's none to add, and following the links would only cost time.
   if @asked.size == @steps.size { return }
 
   for output in copy @steps[id].outputs {
-    found = @other_makers(id, output)
-    @bring_in(found)
-    if @asked.has(id) { @asked.extend(found) }
+    linked = @other_makers_of(id, output)
+    if @asked.has(id) { @ask_for(linked) } else { @bring_in(linked) }
   }
+}
+
+// The steps are needed, and the build only succeeds if they end up current.
+fn Builder.ask_for(edit self, steps: [Size]) {
+  @asked.extend(steps)
+  @bring_in(steps)
 }
 
 // For each input of the step `id`, the first other step on its route that's yet to settle. If that
 // one makes a link, it may send it elsewhere, so what comes after it has to wait for a later turn.
-fn Builder.next_makers(edit self, id: Size, files: [Text]) -> List<Size> {
+fn Builder.makers_to_bring_in(edit self, id: Size, files: [Text]) -> List<Size> {
   claim identical(self, Builder { ..old self, viewer: @viewer }) and @viewer.remembers(old @viewer)
   claim every maker in result {
     any file in files { @is_on_route(maker, file) }
@@ -72,7 +79,7 @@ fn Builder.next_makers(edit self, id: Size, files: [Text]) -> List<Size> {
 
   var found = List<Size>()
   for file in files {
-    next = @other_makers(id, file).first_where(maker => @stories[maker].outcome is none)
+    next = @other_makers_of(id, file).first_where(maker => @stories[maker].outcome is none)
     if next is some(maker) { found.push(maker) }
   }
 

@@ -100,7 +100,7 @@ fn Builder.examine_run(edit self, ending: Ending) -> Attempt {
     }
 
     if content is :unreadable(why)
-        and @maker_of(file) is none
+        and @makers_of(file).is_empty()
         and @left_on_route(id, file) is none {
       failure = failure else :unreadable(file, why)
     } else {
@@ -201,7 +201,7 @@ fn Builder.content_read(edit self, id: Size, file: Str) -> Content {
   claim identical(self, Builder { ..old self, viewer: @viewer }) and @viewer.remembers(old @viewer)
   claim if succeeds { result is :unsteady or @held_still(id, file, result) }
 
-  if @other_makers(id, file).any(maker => @has_run_since(maker, id)) { return :unsteady }
+  if @other_makers_of(id, file).any(maker => @has_run_since(maker, id)) { return :unsteady }
 
   after = @viewer.look(file)
   route = @viewer.route(file)

@@ -45,7 +45,7 @@ fn Builder.early_read(edit self, id: Size, facts: Facts) -> Cause? {
   attempt = try facts.attempt
   for file, content in facts.inputs {
     if attempt.trace.has_read(file, content) { continue }
-    maker = @other_makers(id, file).first_where(maker => @has_run_since(maker, id)) else continue
+    maker = @other_makers_of(id, file).first_where(maker => @has_run_since(maker, id)) else continue
     return :read_too_early(file, @steps[maker].name, @has_run_after(maker, id))
   }
 
