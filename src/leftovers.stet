@@ -42,50 +42,57 @@ fn Builder.distrusted_output(self, step: Step) -> Distrusted? {
   none
 }
 
-// Notes each leftover that no step makes, or trusts it if it's missing. Also trusts those that have
-// changed since they were noted.
+// Brings the journal's leftovers up to date with the disk and the build file, as a build begins.
 fn Builder.review_leftovers(edit self) {
   claim before Journal.add(_, entries) { entries.all(entry => entry.step() is none) }
 
   var entries = List<Entry>()
   for file, leftover in copy @journal.leftovers {
     place = places.end_of_output(@viewer.root, file)
-    var kept = leftover
-    if leftover.noted is some(noted) {
-      if @standing(place) is some(now)
-          and (now.differs_from(noted) or (now.is_missing() and not @makers.has(place))) {
-        entries.push(:trusted(file))
-        continue
-      }
-    } else if not @makers.has(place) {
-      kept.noted = @note(place)
-      if kept.noted is some(now) and now.is_missing() {
-        entries.push(:trusted(file))
-        continue
-      }
+    kept = @review_leftover(place, leftover) else {
+      entries.push(:trusted(file))
+      continue
     }
 
     // Its name changes if a folder above it has been replaced by a link.
     name = places.shorten(@viewer.root, place)
-    if name != file or kept != leftover { entries.push(:distrusted(name, kept)) }
-    if name != file { entries.push(:trusted(file)) }
+    if name != file {
+      entries += [Entry.distrusted(name, kept), :trusted(file)]
+    } else if kept != leftover {
+      entries.push(:distrusted(file, kept))
+    }
   }
 
   if not entries.is_empty() { @journal.add(entries) }
 }
 
-fn Builder.note(edit self, place: Str) -> Standing? {
-  standing = try @standing(place)
+// Returns what to keep of the leftover, or none if it's released. The first build that finds no
+// step making it notes how it stands.
+fn Builder.review_leftover(edit self, place: Text, leftover: Leftover) -> Leftover? {
+  has_maker = @makers.has(place)
+  if has_maker and leftover.noted is none { return leftover }
 
-  // A power cut that undid the run's last writes would look like an edit, and one that undid a
-  // removal would bring back half a file. A file that can't be synced is noted all the same, or the
-  // user could never reclaim it.
+  now = @standing(place) else return leftover
+  if leftover.noted is none { sync_to_disk(place, now) }
+  if is_released(leftover, now, has_maker) { return none }
+  Leftover { ..leftover, noted: leftover.noted else now }
+}
+
+// It is if the user has handled it since it was noted, or if it's missing and no step makes it.
+fn is_released(leftover: Leftover, now: Standing, has_maker: Bool) -> Bool {
+  (leftover.noted is some(noted) and now.differs_from(noted))
+    or (now.is_missing() and not has_maker)
+}
+
+// A power cut that undid the run's last writes would look like an edit, and one that undid a
+// removal would bring back half a file. A file that can't be synced is noted all the same, or the
+// user could never reclaim it.
+fn sync_to_disk(place: Str, standing: Standing) {
   if standing.sha256 is not none {
     io.sync(places.path(place)) catch _ {}
   }
 
   io.sync(places.path(places.nearest_folder(place))) catch _ {}
-  standing
 }
 
 // Returns none if the place can't be looked at. A link isn't followed, since what it leads to may
