@@ -63,7 +63,7 @@ fn describe_cause(cause: Cause) -> Text {
   match cause {
     :never_succeeded => "it had no earlier success"
     :interrupted => "its last run was interrupted"
-    :distrusted(output) => "output {output.file} was left by an interrupted run of {output.step}"
+    :leftover(output) => "output {output.file} was left by an interrupted run of {output.step}"
     :read_too_early(file, maker, true) => "it read {file} before {maker} had made it"
     :read_too_early(file, maker, false) => "it may have read {file} before {maker} had made it"
     :changed(:command) => "its command changed"

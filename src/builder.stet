@@ -7,7 +7,7 @@ import tasks
 import ./account { Story }
 import ./commands { Commands, Ending, Lock }
 import ./decision {
-  Attempt, Cause, Distrusted, Facts, Failure, Loss, Need, Obstacle, Outcome, decide,
+  Attempt, Cause, Facts, Failure, LeftoverOutput, Loss, Need, Obstacle, Outcome, decide,
 }
 import ./freshness { Content, Contents, Trace, is_same }
 import ./journal { Entry, Journal, Leftover, Standing }

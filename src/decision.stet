@@ -13,7 +13,7 @@ pub data Loss { file: Text, maker: LostMaker, is_declared: Bool = true }
 pub type LostMaker = step(Size) | gone(name: Text)
 
 // An output that was last written by an interrupted run of `step`.
-pub data Distrusted { file: Text, step: Text }
+pub data LeftoverOutput { file: Text, step: Text }
 
 // A run in this build. Whether it succeeded or failed, it only counts if what it read is current.
 pub data Attempt { trace: Trace, failure: Failure? = none }
@@ -25,7 +25,7 @@ pub data Facts {
   lost: List<Loss> = [],
   inputs: Contents = Map(),  // all the other inputs
   outputs: Contents = Map(),
-  distrusted_output: Distrusted? = none,
+  leftover_output: LeftoverOutput? = none,
   is_deadlocked: Bool = false,  // The pending inputs' makers are waiting for this step.
 }
 
@@ -34,7 +34,7 @@ pub type Decision = wait | run(Cause) | settle(Outcome)
 pub type Cause =
   | never_succeeded
   | interrupted
-  | distrusted(Distrusted)
+  | leftover(LeftoverOutput)
   | changed(Change)
   | read_too_early(file: Text, maker: Text, is_certain: Bool)  // It isn't if the two overlapped.
 
@@ -93,7 +93,7 @@ spec fn Facts.agree_with(self, step: Step, trace: Trace) -> Bool {
 spec fn Facts.show_no_change(self, step: Step) -> Bool {
   @attempt is none
     and (not @past.is_unfinished or step.outputs.is_empty())
-    and @distrusted_output is none
+    and @leftover_output is none
     and @past.last_success is some(trace)
     and @agree_with(step, trace)
 }
@@ -113,7 +113,7 @@ spec fn Facts.show_cause(self, step: Step, cause: Cause) -> Bool {
   match cause {
     :never_succeeded => @attempt is none and @past.last_success is none
     :interrupted => @past.is_unfinished
-    :distrusted(output) => @distrusted_output == output
+    :leftover(output) => @leftover_output == output
     :changed(change) => @latest_trace() is some(trace)
       and (trace.shows_input_change(change, step, @inputs)
         or trace.shows_output_change(change, @outputs))
@@ -164,7 +164,7 @@ pub fn decide(step: Step, facts: Facts) -> Decision {
   }
 
   // That goes for another step's run too, if it had the same output.
-  claim if result is :settle(:built | :up_to_date) { facts.distrusted_output is none }
+  claim if result is :settle(:built | :up_to_date) { facts.leftover_output is none }
 
   // A step that's new, changed or interrupted runs once its inputs are there.
   claim if facts.attempt is none and not facts.show_no_change(step) and facts.lack_nothing(step) {
@@ -186,7 +186,7 @@ pub fn decide(step: Step, facts: Facts) -> Decision {
       result is :settle(:failed(_))
     } else if attempt.trace.has_same_outputs(facts.outputs)
         and not facts.past.is_unfinished
-        and facts.distrusted_output is none {
+        and facts.leftover_output is none {
       result is :settle(:built)
     }
   }
@@ -293,6 +293,6 @@ fn Facts.judge_outputs(self, step: Step) -> Decision {
   if @attempt?.failure is some(failure) { return :settle(:failed(failure)) }
   if @past.is_unfinished and not step.outputs.is_empty() { return :run(:interrupted) }
   if trace.output_change(@outputs) is some(change) { return :run(:changed(change)) }
-  if @distrusted_output is some(output) { return :run(:distrusted(output)) }
+  if @leftover_output is some(output) { return :run(:leftover(output)) }
   :settle(if @attempt is none { :up_to_date } else { :built })
 }

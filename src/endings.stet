@@ -26,7 +26,7 @@ fn Builder.record(edit self, endings: [Ending]) {
     }
   }
 
-  // The same goes for trusting a file again.
+  // The same goes for releasing a leftover.
   claim every file: Text {
     if (old @journal).leftovers.has(file) and not @journal.leftovers.has(file) {
       (old self).has_finished(endings, file)
@@ -69,7 +69,7 @@ fn Builder.record(edit self, endings: [Ending]) {
   for at, ending in endings {
     invariant identical(@journal, old @journal) and identical(@steps, old @steps)
     invariant every entry in entries {
-      if entry is :trusted(file) {
+      if entry is :released(file) {
         (old self).has_finished(endings, file)
       } else {
         entry.is_end()
@@ -88,7 +88,7 @@ fn Builder.record(edit self, endings: [Ending]) {
 
     // An interrupted run gets no entry, and so stays unfinished.
     if not ending.is_interrupted() {
-      entries += @runs[ending.step].outputs.map(file => Entry.trusted(file))
+      entries += @runs[ending.step].outputs.map(file => Entry.released(file))
       entries.push(
         if attempt.failure is none { :succeeded(name, attempt.trace) } else { :failed(name) }
       )

@@ -36,7 +36,7 @@ spec fn Builder.is_lost(self, id: Int, loss: Loss) -> Bool {
 }
 
 // No interrupted run left anything on the file's route, apart from the outputs of the step `id`.
-spec fn Builder.may_trust(self, id: Int, file: Str) -> Bool {
+spec fn Builder.avoids_leftovers(self, id: Int, file: Str) -> Bool {
   @viewer.routes.get(file) is some(route) and route.all(place => @left_at(id, place) is none)
 }
 
@@ -60,7 +60,7 @@ fn Builder.facts(edit self, id: Size) -> Facts {
 
   // What an interrupted run left is never offered as an input.
   claim if succeeds {
-    every file, _ in result.inputs { @may_trust(id, file) }
+    every file, _ in result.inputs { @avoids_leftovers(id, file) }
   }
 
   if not tasks.yield_now() { fail Interrupted {} }
@@ -75,7 +75,7 @@ fn Builder.facts(edit self, id: Size) -> Facts {
     invariant every name, _ in facts.inputs { @may_look_at(id, name, step.declares(name)) }
     invariant every need in facts.pending { @is_pending(need) }
     invariant every loss in facts.lost { @is_lost(id, loss) }
-    invariant every name, _ in facts.inputs { @may_trust(id, name) }
+    invariant every name, _ in facts.inputs { @avoids_leftovers(id, name) }
 
     if @held_up_by(id, file, is_declared) is some(maker) {
       if @stories[maker].outcome is none {
@@ -91,7 +91,7 @@ fn Builder.facts(edit self, id: Size) -> Facts {
   }
 
   facts.outputs = @viewer.contents(step.outputs)
-  facts.distrusted_output = @distrusted_output(step)
+  facts.leftover_output = @leftover_output(step)
   facts
 }
 

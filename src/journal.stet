@@ -1,5 +1,5 @@
 // What earlier runs have done. The file has a line of JSON for each start and end of a command, and
-// for each change in whether an output is trusted.
+// for each change to a leftover.
 import io
 import json { Json }
 import system { FileTime }
@@ -10,10 +10,15 @@ pub type Entry =
   | started(step: Text)
   | failed(step: Text)
   | succeeded(step: Text, trace: Trace)
-  | distrusted(file: Text, leftover: Leftover)
-  | trusted(file: Text)
+  | left(file: Text, leftover: Leftover)
+  | released(file: Text)
 
-Entry is Json { is_saved = true }
+// These two keep the names that existing journals have for them.
+Entry is Json {
+  is_saved = true
+  left as "distrusted"
+  released as "trusted"
+}
 
 // `is_unfinished` means that the step's latest run began, and wasn't seen to end by itself.
 pub data Past { last_success: Trace? = none, is_unfinished: Bool = false }
@@ -38,7 +43,7 @@ pub fn Standing.differs_from(self, noted: Standing) -> Bool {
 pub fn Entry.step(self) -> Str? {
   match self {
     :started(step) | :failed(step) | :succeeded(step, _) => step
-    :distrusted(_, _) | :trusted(_) => none
+    :left(_, _) | :released(_) => none
   }
 }
 
@@ -129,10 +134,10 @@ pub fn Journal.add(edit self, entries: [Entry]) {
     }
   }
 
-  // A file is only trusted again by an entry that says so.
+  // A leftover is only released by an entry that says so.
   claim every file: Text {
     if (old @leftovers).has(file) and not @leftovers.has(file) {
-      entries.any(entry => entry is :trusted(named) and named == file)
+      entries.any(entry => entry is :released(named) and named == file)
     }
   }
 
@@ -146,8 +151,8 @@ fn Journal.apply(edit self, entry: Entry) {
   match entry {
     :started(step) | :failed(step) | :succeeded(step, _) =>
       @steps.get_or_insert(step, Past {}).apply(entry)
-    :distrusted(file, leftover) => @leftovers[file] = leftover
-    :trusted(file) => @leftovers.swap_remove(file)
+    :left(file, leftover) => @leftovers[file] = leftover
+    :released(file) => @leftovers.swap_remove(file)
   }
 }
 
@@ -158,6 +163,6 @@ fn Journal.compact(self) {
       if past.is_unfinished { add(Entry.started(step).line()) }
     }
 
-    for file, leftover in @leftovers { add(Entry.distrusted(file, leftover).line()) }
+    for file, leftover in @leftovers { add(Entry.left(file, leftover).line()) }
   })
 }

@@ -10,9 +10,9 @@ type Event =
   | started
   | failed
   | succeeded(command: Text)
-  | distrusted
+  | left
   | noted(nanos: Int?, sha256: Text?)
-  | trusted
+  | released
 
 test "a journal reads back the same, before and after it's compacted" (
   events: List<(Bool, Event)>,
@@ -24,12 +24,12 @@ test "a journal reads back the same, before and after it's compacted" (
       :started => :started(step)
       :failed => :failed(step)
       :succeeded(command) => :succeeded(step, trace_of(command))
-      :distrusted => :distrusted("{step}.o", Leftover { step })
+      :left => :left("{step}.o", Leftover { step })
       :noted(nanos, sha256) => {
         noted = Standing { modified: nanos.map(n => FileTime.from_nanos(n)), sha256 }
-        :distrusted("{step}.o", Leftover { step, noted })
+        :left("{step}.o", Leftover { step, noted })
       }
-      :trusted => :trusted("{step}.o")
+      :released => :released("{step}.o")
     }
 
     journal.add([entry])
@@ -63,10 +63,16 @@ test "a damaged line is dropped from the file, and the others are kept" {
   expect io.read_text("journal") == started
 }
 
-test "a journal from before outputs were distrusted still opens" {
+test "a journal from before leftovers were kept still opens" {
   io.save("journal", `{"started":"a"}` + "\n")
   journal = Journal.open("journal")
   expect journal.past("a").is_unfinished and journal.leftovers.is_empty()
+}
+
+test "entries about leftovers are spelled as existing journals have them" {
+  expect Entry.left("g", Leftover { step: "a" }).line()
+    == `{"distrusted":["g",{"step":"a"}]}` + "\n"
+  expect Entry.released("g").line() == `{"trusted":"g"}` + "\n"
 }
 
 test "a file has changed if its time or its bytes have, but not if it just can't be read" {

@@ -1,5 +1,8 @@
 // The files that interrupted runs left. The journal knows each by its place, spelled from the
 // project's folder, so that it's found under any name and in a copy of the project.
+//
+// A run's outputs are leftovers from its start, and are released if it ends by itself. Otherwise
+// they stay so until a later run does, or `review_leftovers` releases them.
 part of builder
 
 // The interrupted step that left what's at this place, unless the step `id` now makes it.
@@ -23,19 +26,19 @@ fn Builder.left_on_route(edit self, id: Size, file: Str) -> Text? {
   none
 }
 
-// The journal's names for an output: its place, and any older name that's still distrusted.
+// The journal's names for an output: its place, and any older name that's still a leftover's.
 fn Builder.names_of_output(self, output: Str) -> List<Text> {
   route = places.of_output(@viewer.root, output).map(place => places.shorten(@viewer.root, place))
   route.filter(name => name == route.last() or @journal.leftovers.has(name))
 }
 
-fn Builder.distrusted_output(self, step: Step) -> Distrusted? {
+fn Builder.leftover_output(self, step: Step) -> LeftoverOutput? {
   if @journal.leftovers.is_empty() { return none }
 
   for file in step.outputs {
     for name in @names_of_output(file) {
       leftover = @journal.leftovers.get(name) else continue
-      return Distrusted { file, step: leftover.step }
+      return LeftoverOutput { file, step: leftover.step }
     }
   }
 
@@ -50,16 +53,16 @@ fn Builder.review_leftovers(edit self) {
   for file, leftover in copy @journal.leftovers {
     place = places.end_of_output(@viewer.root, file)
     kept = @review_leftover(place, leftover) else {
-      entries.push(:trusted(file))
+      entries.push(:released(file))
       continue
     }
 
     // Its name changes if a folder above it has been replaced by a link.
     name = places.shorten(@viewer.root, place)
     if name != file {
-      entries += [Entry.distrusted(name, kept), :trusted(file)]
+      entries += [Entry.left(name, kept), :released(file)]
     } else if kept != leftover {
-      entries.push(:distrusted(file, kept))
+      entries.push(:left(file, kept))
     }
   }
 

@@ -7,9 +7,9 @@ import ./project {
   account_lines, as_user, build, declare, expect_nothing_to_do, in_empty_project, step,
 }
 
-const abandoned = "it needs g from a, which was interrupted and no longer makes it"
+const needs_leftover = "it needs g from a, which was interrupted and no longer makes it"
 
-test "a half-written file isn't trusted once its step is gone, until the user writes it"
+test "a leftover blocks its readers once its step is gone, until the user writes it"
     with scenarios {
   a = step("a", "say half; write g; die", "", "g")
   b = step("b", "read g; write o", "g", "o")
@@ -19,11 +19,12 @@ test "a half-written file isn't trusted once its step is gone, until the user wr
     declare([a, b, x])
     expect build("-j 1", exit_code: 1)[1] == "blocked b: it needs g from a, which failed"
     declare([b, x])
-    expect build("-j 1", exit_code: 1) == ["blocked b: {abandoned}", "skipped x: nothing changed"]
+    expect build("-j 1", exit_code: 1)
+      == ["blocked b: {needs_leftover}", "skipped x: nothing changed"]
     declare([b, r, x])
     expect run_command("-j 1").stdout.lines() == [
-      "blocked b: {abandoned}",
-      "blocked r: {abandoned} (it had to run because it had no earlier success)",
+      "blocked b: {needs_leftover}",
+      "blocked r: {needs_leftover} (it had to run because it had no earlier success)",
       "skipped x: nothing changed",
       "3 steps, 1 skipped, 2 blocked",
     ]
@@ -72,7 +73,7 @@ type Events = List<Event> where it.size <= 16
 // A leftover blocks its readers until it's made again, or is missing in a build where no step makes
 // it, or is handled after such a build. Everyone writes the same bytes, so they give nothing away.
 data Model {
-  interrupted: Text? = none,  // the step whose run left the file, while it's distrusted
+  interrupted: Text? = none,  // the step whose run left the file, while it's a leftover
   is_noted: Bool = false,
   is_handled: Bool = false,  // The user has written, touched or removed it since.
 }
@@ -147,7 +148,7 @@ fn Model.apply(edit self, event: Event) {
   @is_handled = true
 }
 
-test "what an interrupted run left is distrusted until it's made again or the user handles it" (
+test "what an interrupted run left is a leftover until it's made again or the user handles it" (
   first: Build,
   events: Events,
 ) with scenarios {
@@ -166,15 +167,15 @@ test "what an interrupted run left is distrusted until it's made again or the us
 fn reader() -> Step { step("b", "read g; write o", "g", "o") }
 
 // Leaves g half written, and has a build note it.
-fn abandon_g(command: Str = "say half; write g") {
+fn leave_g(command: Str = "say half; write g") {
   declare([step("a", "{command}; die", "", "g")])
   _ = build(exit_code: 1)
-  expect_g_distrusted()
+  expect_g_left_over()
 }
 
-fn expect_g_distrusted() {
+fn expect_g_left_over() {
   declare([reader()])
-  expect build(exit_code: 1) == ["blocked b: {abandoned}"]
+  expect build(exit_code: 1) == ["blocked b: {needs_leftover}"]
 }
 
 test "a leftover that's missing is a missing source at once, even if it was noted as missing"
@@ -210,7 +211,7 @@ test "a power cut doesn't bring back a leftover that was released as missing" wi
   })
 }
 
-test "a step that finishes without one of its old outputs leaves just that one distrusted"
+test "a step that finishes without one of its old outputs keeps just that one as a leftover"
     with scenarios {
   in_empty_project(() => {
     declare([step("a", "write g; write h; die", "", "g h")])
@@ -218,7 +219,8 @@ test "a step that finishes without one of its old outputs leaves just that one d
     declare([step("a", "write h", "", "h")])
     _ = build()
     declare([reader(), step("c", "read h", "h", "")])
-    expect build(exit_code: 1) == ["blocked b: {abandoned}", "ran c: it had no earlier success"]
+    expect build(exit_code: 1)
+      == ["blocked b: {needs_leftover}", "ran c: it had no earlier success"]
   })
 }
 
@@ -228,7 +230,7 @@ test "a step runs again if another's interrupted run left its output, even with 
   in_empty_project(() => {
     declare([maker])
     _ = build()
-    abandon_g()
+    leave_g()
     declare([maker])
     expect build() == ["ran first: output g was left by an interrupted run of a"]
     expect build() == ["skipped first: nothing changed"]
@@ -237,18 +239,18 @@ test "a step runs again if another's interrupted run left its output, even with 
 
 test "a step that only links to a leftover is blocked" with scenarios {
   in_empty_project(() => {
-    abandon_g()
+    leave_g()
     declare([step("alias", "link g lib", "", "lib")])
-    expect build(exit_code: 1)[0].starts_with("blocked alias: {abandoned}")
+    expect build(exit_code: 1)[0].starts_with("blocked alias: {needs_leftover}")
   })
 }
 
-test "a link that was left stays distrusted when its target changes" with scenarios {
+test "a link that was left stays a leftover when its target changes" with scenarios {
   in_empty_project(() => {
     write_file("target", "one")
-    abandon_g("link target g")
+    leave_g("link target g")
     write_file("target", "two")
-    expect_g_distrusted()
+    expect_g_left_over()
     as_user("remove g; link target g")
     expect build() == ["ran b: it had no earlier success"]
   })
@@ -256,9 +258,9 @@ test "a link that was left stays distrusted when its target changes" with scenar
 
 test "a power cut doesn't pass for the user's edit" with scenarios {
   in_empty_project(() => {
-    abandon_g()
+    leave_g()
     power_loss()
-    expect_g_distrusted()
+    expect_g_left_over()
   })
 }
 
@@ -280,7 +282,7 @@ test "a leftover is followed when its folder is moved and linked to" with scenar
   })
 }
 
-test "a leftover is trusted once it's made again in a folder that a step has just linked"
+test "a leftover is released once it's made again in a folder that a step has just linked"
     with scenarios {
   maker = step("a", "write out/g; follow fate", "stamp", "out/g")
   in_empty_project(() => {

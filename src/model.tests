@@ -82,10 +82,10 @@ type Period = Int where 0 <= it < 5
 data Made { command: Text, inputs: Map<Text, Text?> = Map(), outputs: Files = Map() }
 
 // An output of an interrupted run. A build that finds no step making it notes it.
-data HalfWritten { step: Text, is_noted: Bool = false, is_handled: Bool = false }
+data Leftover { step: Text, is_noted: Bool = false, is_handled: Bool = false }
 
 data Model {
-  half_written: Map<Text, HalfWritten> = Map(),
+  leftovers: Map<Text, Leftover> = Map(),
   sources: List<Source>,
   entries: List<Entry>,
   last_made: Map<Text, Made> = Map(),  // for each step whose last success is known
@@ -119,7 +119,7 @@ fn Entry.step(self, id: Int) -> Step {
 }
 
 // Makes one step, and first makes each file that it reads. It never looks at an old output.
-data Scratch { steps: List<Step>, disk: Files, distrusted: Map<Text, Text> }
+data Scratch { steps: List<Step>, disk: Files, leftovers: Map<Text, Text> }
 
 // Returns none if the step fails, or needs one that fails, or needs itself.
 fn Scratch.make(self, step: Step, depth: Int = 0) -> Made? {
@@ -154,7 +154,7 @@ fn Scratch.make(self, step: Step, depth: Int = 0) -> Made? {
 // unless an interrupted run left it.
 fn Scratch.contents(self, file: Str, depth: Int) -> (Text?)? {
   maker = @steps.first_where(step => step.outputs.any(output => output == file))
-    else return if @distrusted.has(file) { none } else { some(@disk.get(file)) }
+    else return if @leftovers.has(file) { none } else { some(@disk.get(file)) }
   some((try @make(maker, depth + 1)).outputs.get(file))
 }
 
@@ -180,26 +180,26 @@ fn Model.apply(edit self, id: Id, change: Edit) {
   }
 
   if change is :spoil_output(output) | :remove_output(output) {
-    if edit @half_written.get(outputs[output].0) is some(half) { half.is_handled = half.is_noted }
+    if edit @leftovers.get(outputs[output].0) is some(left) { left.is_handled = left.is_noted }
   }
 }
 
-// Returns each file that's distrusted as a build begins, and the step that left it.
-fn Model.review_half_written(edit self, steps: [Step], disk: Files) -> Map<Text, Text> {
+// Returns each file that's a leftover as a build begins, and the step that left it.
+fn Model.review_leftovers(edit self, steps: [Step], disk: Files) -> Map<Text, Text> {
   made = steps.flat_map(step => step.outputs.map(output => Text(output)))
-  @half_written.retain((file, half) => not half.is_handled and (made.has(file) or disk.has(file)))
-  for file, edit half in @half_written {
-    if not made.has(file) { half.is_noted = true }
+  @leftovers.retain((file, left) => not left.is_handled and (made.has(file) or disk.has(file)))
+  for file, edit left in @leftovers {
+    if not made.has(file) { left.is_noted = true }
   }
 
-  Map.of_pairs(@half_written.map((file, half) => (Text(file), Text(half.step))))
+  Map.of_pairs(@leftovers.map((file, left) => (Text(file), Text(left.step))))
 }
 
 fn Model.note_runs(edit self) {
   for run in Diary.runs().filter(run => run.build == Diary.build()) {
     for file in run.step.outputs {
-      @half_written.swap_remove(file)
-      if run.exit_code is none { @half_written[file] = HalfWritten { step: run.step.name } }
+      @leftovers.swap_remove(file)
+      if run.exit_code is none { @leftovers[file] = Leftover { step: run.step.name } }
     }
   }
 }
@@ -280,7 +280,7 @@ fn Model.check_build(edit self, jobs: Int, upset: (Period, Upset)? = none, wante
   chosen = steps.filter(step => wanted.any(id => step.name == "s{id}"))
   asked = if chosen.is_empty() { steps } else { chosen }
   before = witness.read_in_scene(files)
-  distrusted = @review_half_written(steps, before)
+  leftovers = @review_leftovers(steps, before)
   Diary.begin_build(steps)
   var options = "-j {jobs}" + chosen.map(step => " -t {step.name}").join("")
   timeout: Int? = if @entries.any(entry => entry.hangs) { usual_limit } else { none }
@@ -298,7 +298,7 @@ fn Model.check_build(edit self, jobs: Int, upset: (Period, Upset)? = none, wante
   exit_code = process.wait_for_exit(1h)
   after = witness.read_in_scene(files)
   @note_runs()
-  scratch = Scratch { steps, disk: after, distrusted }
+  scratch = Scratch { steps, disk: after, leftovers }
   can_be_made = asked.all(step => scratch.make(step) is not none)
   expect exit_code == (signal_code else if can_be_made { 0 } else { 1 })
   needed = needed_steps(steps, asked)
@@ -312,7 +312,7 @@ fn Model.check_build(edit self, jobs: Int, upset: (Period, Upset)? = none, wante
     timeout,
     before,
     after,
-    distrusted,
+    leftovers,
     lines,
     runs: Diary.runs(),
     build: Diary.build(),

@@ -54,16 +54,14 @@ fn Builder.start_commands(edit self, edit running: Commands) {
     }
   }
 
-  // So is each of its outputs.
+  // And each of its outputs is recorded as a leftover.
   claim before Commands.start(_, id, _, _) {
     any Journal.add(_, entries) returned _ {
-      (old @runs).get(id) is some(run) and run.is_distrusted_by(entries)
+      (old @runs).get(id) is some(run) and run.has_leftovers_in(entries)
     }
   }
 
-  claim before Journal.add(_, entries) {
-    entries.all(entry => entry is :started(_) | :distrusted(_, _))
-  }
+  claim before Journal.add(_, entries) { entries.all(entry => entry is :started(_) | :left(_, _)) }
 
   // Each step that's due is started.
   claim if succeeds {
@@ -73,7 +71,7 @@ fn Builder.start_commands(edit self, edit running: Commands) {
   starting = replace(edit @starting, [])
   if starting.is_empty() { return }
 
-  @journal.add(starting.map(id => Entry.started(@steps[id].name)) + @distrust_outputs(starting))
+  @journal.add(starting.map(id => Entry.started(@steps[id].name)) + @leftover_entries(starting))
   began = @viewer.next_tick()
   for id in starting {
     io.print_error("running {@steps[id].name}")
@@ -82,18 +80,18 @@ fn Builder.start_commands(edit self, edit running: Commands) {
   }
 }
 
-spec fn Run.is_distrusted_by(self, entries: [Entry]) -> Bool {
-  @outputs.all(output => entries.any(entry => entry is :distrusted(file, _) and file == output))
+spec fn Run.has_leftovers_in(self, entries: [Entry]) -> Bool {
+  @outputs.all(output => entries.any(entry => entry is :left(file, _) and file == output))
 }
 
-fn Builder.distrust_outputs(self, starting: [Size]) -> List<Entry> {
-  claim result.all(entry => entry is :distrusted(_, _))
-  claim every id in starting { @runs.get(id) is some(run) and run.is_distrusted_by(result) }
+fn Builder.leftover_entries(self, starting: [Size]) -> List<Entry> {
+  claim result.all(entry => entry is :left(_, _))
+  claim every id in starting { @runs.get(id) is some(run) and run.has_leftovers_in(result) }
 
   var entries = List<Entry>()
   for id in starting {
     leftover = Leftover { step: @steps[id].name }
-    entries += @runs[id].outputs.map(file => Entry.distrusted(file, leftover))
+    entries += @runs[id].outputs.map(file => Entry.left(file, leftover))
   }
 
   entries

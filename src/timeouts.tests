@@ -40,7 +40,7 @@ test "a wrong timeout is refused, even on a step that isn't needed" with scenari
   })
 }
 
-test "a new limit reruns nothing, but what a timed-out run left is distrusted" with scenarios {
+test "a new limit reruns nothing, but a timed-out run's outputs are leftovers" with scenarios {
   maker = step("a", "say whole; write g; sleep 10", "", "g")
   with_project([maker], () => {
     _ = build()

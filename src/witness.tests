@@ -126,9 +126,9 @@ pub data Evidence {
   timeout: Int?,
   before: Files,
   after: Files,
-  distrusted: Map<Text, Text>,  // each file that an interrupted run left, and that run's step
-  lines: List<Text>,            // the account's line for each step
-  runs: List<Run>,              // those of earlier builds too
+  leftovers: Map<Text, Text>,  // each file that an interrupted run left, and that run's step
+  lines: List<Text>,           // the account's line for each step
+  runs: List<Run>,             // those of earlier builds too
   build: Int,
 }
 
@@ -146,7 +146,7 @@ fn Evidence.check_start(self, run: Run) {
   going = @runs.filter(other => other.began <= run.began and other.overlaps(run))
   expect going.size <= @jobs
   for file in run.step.inputs {
-    expect run.found.has(file) and @abandoned_by(file) is none
+    expect run.found.has(file) and @left_by(file) is none
     maker = @maker_of(file) else continue
     expect @heading(maker) is "ran" | "skipped"
     expect @runs_of(maker).all(making => making.ended is some(ended) and ended < run.began)
@@ -198,8 +198,8 @@ fn Evidence.maker_of(self, file: Str) -> Step? {
   @steps.first_where(step => step.outputs.any(output => output == file))
 }
 
-fn Evidence.abandoned_by(self, file: Str) -> Text? {
-  if @maker_of(file) is none { @distrusted.get(file) } else { none }
+fn Evidence.left_by(self, file: Str) -> Text? {
+  if @maker_of(file) is none { @leftovers.get(file) } else { none }
 }
 
 // The run that the step is measured against at that time: its latest of this build, or else its
@@ -289,13 +289,13 @@ fn Evidence.reasons_to_skip(self, step: Step) -> List<Text> {
 fn Evidence.obstacles(self, step: Step) -> List<Text> {
   var obstacles = List<Text>()
   for file in step.inputs {
-    if not @after.has(file) and @maker_of(file) is none and not @distrusted.has(file) {
+    if not @after.has(file) and @maker_of(file) is none and not @leftovers.has(file) {
       obstacles.push("input {file} is missing, and no step makes it")
     }
   }
 
   for file in step.inputs.map(file => Text(file)) + (@baseline(step)?.reported else []) {
-    maker = @abandoned_by(file) else continue
+    maker = @left_by(file) else continue
     obstacles.push("it needs {file} from {maker}, which was interrupted and no longer makes it")
   }
 

@@ -15,8 +15,8 @@ rm die
 build 0
 expect_text account 'a: its last run was interrupted'
 
-# A killed step is taken out. Its output stays distrusted in a copy, and until it's touched or edited.
-project abandoned <<'END'
+# A killed step is taken out. Its output stays a leftover in a copy, and until it's touched or edited.
+project taken_out <<'END'
 {"steps": [{"name": "a", "command": "echo half > g; kill -9 $$", "outputs": ["g"]}]}
 END
 build 1
@@ -24,17 +24,17 @@ echo '{"steps": [{"name": "b", "command": "cat g > o", "inputs": ["g"], "outputs
 touch g
 build 1
 chmod +x g
-cp -RPp "$top/abandoned" "$top/abandoned_copy"
-for folder in abandoned abandoned_copy; do
+cp -RPp "$top/taken_out" "$top/taken_out_copy"
+for folder in taken_out taken_out_copy; do
   cd "$top/$folder"
   build 1
   expect_text account 'blocked b: it needs g from a, which was interrupted and no longer makes it'
 done
 echo mine > g
-touch -r ../abandoned/g g
+touch -r ../taken_out/g g
 build 0
 expect_text o mine
-cd "$top/abandoned"
+cd "$top/taken_out"
 touch g
 build 0
 expect_text o half
