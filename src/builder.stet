@@ -78,6 +78,8 @@ pub fn Builder.new(
 // The steps that make the file or a link on the way to it, in the order that they're met. A file
 // can have several, so start from this list, and choose from it where you know why.
 fn Builder.makers_of(edit self, file: Str) -> List<Size> {
+  claim identical(self, Builder { ..old self, viewer: @viewer }) and @viewer.remembers(old @viewer)
+
   makers.on_route(@makers, @viewer.route(file))
 }
 
